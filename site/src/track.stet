@@ -1,0 +1,80 @@
+// What the player has fitted to the track. It's all in whole millimeters.
+
+pub const first_site = 256
+pub const last_site = 660
+
+// Obstacles stand at least this far apart, so that a toy has settled from one before the next.
+pub const spacing = 96
+
+// Ledges can lower the track by this much in all. Any more, and it would foul the return belt.
+pub const most_drop = 80
+
+// An obstacle's size is a ledge's drop, a notch's width, or the clearance under a wiper.
+pub table Kind | title: Str | measure: Str | smallest: Int | usual: Int | largest: Int {
+  ledge        | "Ledge"    | "Drop"       | 6             | 16         | 48
+  notch        | "Notch"    | "Width"      | 10            | 22         | 36
+  wiper        | "Wiper"    | "Clearance"  | 12            | 30         | 40
+}
+
+pub data Obstacle { kind: Kind, at: Int, size: Int }
+  where first_site <= at <= last_site and kind.smallest <= size <= kind.largest
+
+// The nearest obstacle to the one that's asked for.
+pub fn Obstacle.new(kind: Kind, at: Int, size: Int) -> Obstacle {
+  Obstacle {
+    kind,
+    at: at.clamp(first_site, last_site),
+    size: size.clamp(kind.smallest, kind.largest),
+  }
+}
+
+pub fn Obstacle.drop(self) -> Int {
+  if @kind == :ledge { @size } else { 0 }
+}
+
+// Each obstacle has an id, which it keeps when it's moved or resized.
+pub type Track { pub readonly obstacles: Map<Int, Obstacle> = Map() }
+  claim every id, obstacle in @obstacles {
+    every other_id, other in @obstacles {
+      id == other_id or (obstacle.at - other.at).abs() >= spacing
+    }
+  }
+  claim @obstacles.values().sum(obstacle => obstacle.drop()) <= most_drop
+
+// A track with each of these obstacles that fits.
+pub fn Track.new(obstacles: [Obstacle]) -> Track {
+  var track = Track {}
+  for id, obstacle in obstacles { _ = track.fit(id, obstacle) }
+  track
+}
+
+// Fits an obstacle, in place of any that has its id. Returns false if there's no room for it.
+pub fn Track.fit(edit self, id: Int, obstacle: Obstacle) -> Bool {
+  claim if result { @obstacles.get(id) == obstacle } else { identical(self, old self) }
+  claim every other_id, other in old @obstacles {
+    other_id == id or @obstacles.get(other_id) == other
+  }
+
+  claim if old @obstacles.is_empty() { result }
+
+  is_crowded =
+    @obstacles.any((other_id, other) => other_id != id and (other.at - obstacle.at).abs() < spacing)
+  if is_crowded or obstacle.drop() > @drop_left_for(id) { return false }
+  @obstacles[id] = obstacle
+  true
+}
+
+pub fn Track.remove(edit self, id: Int) { _ = @obstacles.swap_remove(id) }
+
+// The most that this obstacle could drop, with the others as they are.
+pub fn Track.drop_left_for(self, id: Int) -> Int {
+  own = @obstacles.get(id)?.drop() else 0
+  most_drop - @obstacles.values().sum(obstacle => obstacle.drop()) + own
+}
+
+pub fn Track.unused_id(self) -> Int { (@obstacles.keys().max() else -1) + 1 }
+
+// The obstacles, in the order that a toy meets them.
+pub fn Track.in_order(self) -> List<Obstacle> {
+  @obstacles.values().sorted_by(obstacle => obstacle.at)
+}
