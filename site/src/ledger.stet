@@ -5,7 +5,7 @@
 // here, and other modules can't write these fields.
 import math { pi }
 
-pub const toy_count = 24
+pub const toy_count = 20
 pub const box_count = 12
 pub const tolerance_degrees = 10.0
 

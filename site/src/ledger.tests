@@ -22,7 +22,7 @@ test "a toy is counted once, even if it's sent down the track again" {
   expect ledger.pack(level(3))
   ledger.move(3, :track)
   expect not ledger.pack(level(3))
-  expect ledger.census() == Census { in_hopper: 23, on_track: 0, in_boxes: 1, correct: 1 }
+  expect ledger.census() == Census { in_hopper: 19, on_track: 0, in_boxes: 1, correct: 1 }
 }
 
 test "a thirteenth toy finds no box" {
@@ -32,12 +32,12 @@ test "a thirteenth toy finds no box" {
     expect ledger.pack(Boxed { toy, angle: F64(toy) * 0.05, is_mirrored: false }) == (toy < 12)
   }
 
-  expect ledger.census() == Census { in_hopper: 11, on_track: 1, in_boxes: 12, correct: 4 }
+  expect ledger.census() == Census { in_hopper: 7, on_track: 1, in_boxes: 12, correct: 4 }
 }
 
 test "toys that are riding back count as the hopper's" {
   var ledger = Ledger()
   for toy, place in [Place.belt, :tube, :feeder, :track, :belt] { ledger.move(toy, place) }
   expect ledger.toys_in(:belt) == [0, 4]
-  expect ledger.census() == Census { in_hopper: 23, on_track: 1, in_boxes: 0, correct: 0 }
+  expect ledger.census() == Census { in_hopper: 19, on_track: 1, in_boxes: 0, correct: 0 }
 }

@@ -1,0 +1,126 @@
+// The whole machine. It takes each toy from place to place, as the ledger allows.
+import random { Rng }
+import ./breeds { Breed, outline_of }
+import ./deck
+import ./geometry { vec }
+import ./hopper { Dealer }
+import ./ledger { Boxed, Ledger, Place, ToyId, toy_count }
+import ./physics { Surface }
+import ./toy { Mishap, Toy }
+import ./track { Track }
+import ./way_back
+
+pub const step_seconds = 1.0 / 120.0
+
+// A toy is judged and boxed as its center of mass crosses this x.
+pub const exit = 732.0
+
+pub type Factory {
+  pub readonly breed: Breed,
+  pub readonly track: Track,
+  pub readonly ledger: Ledger = Ledger(),
+  pub readonly toys: List<Toy>,
+  pub readonly time: F64 = 0.0,
+  dealer: Dealer = Dealer(),
+  rng: Rng,
+}
+
+pub fn Factory.new(breed: Breed, take track: Track, seed: Int) -> Factory {
+  var rng = random.new(seed), toys = List<Toy>()
+  for id in 0..toy_count { toys.push(Toy(hopper.poured(id, edit rng), 0.0)) }
+  Factory { breed, track, toys, rng }
+}
+
+pub fn Factory.run_for(edit self, seconds: F64) {
+  for _ in 0..(seconds / step_seconds).round().to_int_clamped() { @step() }
+}
+
+pub fn Factory.step(edit self) {
+  @shake_track()
+  @simulate(:pile, hopper.glass, step_seconds)
+  @simulate(:belt, way_back.belt, step_seconds)
+  for id in 0..toy_count { @guide(id) }
+  @feed()
+}
+
+// The deck shakes so fast that it needs two half steps.
+fn Factory.shake_track(edit self) {
+  rails = deck.rails(@track)
+  for _ in 0..2 {
+    @simulate(:track, deck.surface(rails, @time), step_seconds / 2.0)
+    @time += step_seconds / 2.0
+  }
+}
+
+// Toys only bump into others that are in the same place.
+fn Factory.simulate(edit self, place: Place, surface: Surface, seconds: F64) {
+  ids = @ledger.toys_in(place)
+  var bodies = ids.map(id => @toys[id].body)
+  physics.step(edit bodies, outline_of(@breed), surface, seconds)
+  for i, id in ids { @toys[id].body = bodies[i] }
+}
+
+fn Factory.send(edit self, id: ToyId, to: Place) {
+  @ledger.move(id, to)
+  @toys[id] = Toy(@toys[id].body, @time)
+}
+
+// The wheel takes the lowest toy of the pile, once the last one is out of its way.
+fn Factory.feed(edit self) {
+  if @ledger.places.has(:feeder) { return }
+  if @ledger.toys_in(:track).any(id => hopper.blocks_wheel(@toys[id].body)) { return }
+  lowest = @ledger.toys_in(:pile).max_by(id => @toys[id].body.at.y) else return
+  if @toys[lowest].body.at.y < hopper.shoulder - 30.0 { return }
+  @dealer.deal(edit @rng)
+  @send(lowest, :feeder)
+}
+
+// Carries a toy if the machine is holding it, and sends it on when it's done with its place.
+fn Factory.guide(edit self, id: ToyId) {
+  (start, seconds) = (@toys[id].arrived_as, @time - @toys[id].arrived)
+  match @ledger.places[id] {
+    :pile | :box => {}
+    :feeder => {
+      @toys[id].body = hopper.on_wheel(start, @dealer.dealt, seconds)
+      if seconds >= hopper.feeding_seconds { @send(id, :track) }
+    }
+    :track => @watch_on_track(id)
+    :belt => if way_back.is_at_mouth(@toys[id].body) { @send(id, :tube) }
+    :tube => {
+      @toys[id].body = way_back.in_tube(start, seconds)
+      if seconds >= way_back.tube_seconds { @spit_out(id) }
+    }
+  }
+}
+
+fn Factory.spit_out(edit self, id: ToyId) {
+  @toys[id].body.velocity = vec(60.0 + @rng.float() * 220.0, 0.0)
+  @toys[id].body.spin = @rng.float() * 10.0
+  @send(id, :pile)
+}
+
+fn Factory.watch_on_track(edit self, id: ToyId) {
+  @toys[id].note_headway(@time)
+  if @toys[id].mishap(outline_of(@breed), @track, @time) is some(mishap) {
+    @throw_off(id, mishap)
+  } else if @toys[id].body.at.x >= exit {
+    @pack(id)
+  }
+}
+
+fn Factory.throw_off(edit self, id: ToyId, mishap: Mishap) {
+  if mishap != :dropped {
+    @toys[id].body.velocity = vec(-40.0 - @rng.float() * 30.0, -90.0)
+    @toys[id].body.spin = -2.0 - @rng.float() * 5.0
+  }
+
+  @send(id, :belt)
+}
+
+// If no box is left, the toy walks on, off the end of the deck.
+fn Factory.pack(edit self, id: ToyId) {
+  body = @toys[id].body
+  if @ledger.pack(Boxed { toy: id, angle: body.angle, is_mirrored: body.is_mirrored }) {
+    @toys[id] = Toy(body, @time)
+  }
+}
