@@ -14,6 +14,9 @@ pub fn ease(t: F64) -> F64 {
   part * part * (3.0 - 2.0 * part)
 }
 
+// How far a number is past the whole number below it.
+pub fn fraction(x: F64) -> F64 { x - x.floor() }
+
 // All the points within `radius` of a line. Toys and everything that they touch are made of these.
 pub data Capsule { from: Vec, to: Vec, radius: F64 }
 
@@ -61,3 +64,10 @@ pub fn Rect.joined(self, other: Rect) -> Rect {
     bottom: max(@bottom, other.bottom),
   }
 }
+
+pub fn Rect.around(center: Vec, size: Vec) -> Rect {
+  (low, high) = (center - size / 2.0, center + size / 2.0)
+  Rect { left: low.x, top: low.y, right: high.x, bottom: high.y }
+}
+
+pub fn Rect.size(self) -> Vec { vec(@right - @left, @bottom - @top) }

@@ -11,6 +11,7 @@ pub const throat_half_width = 30.0
 pub const rim = 44.0
 pub const shoulder = 146.0
 pub const throat = 180.0
+pub const duct = 150.0
 
 pub const hub = Vec { x: middle, y: 218.0 }
 pub const feeding_seconds = 1.0
@@ -30,11 +31,10 @@ const walls = chain(
 
 pub const glass = Surface { rails: walls, friction: 0.15 }
 
-// A new toy, above the picture and about to fall in. Each `turn` is higher than the one before.
+// A new toy, in the duct and about to fall in. Each `turn` is higher up than the one before.
 pub fn poured(turn: Int, edit rng: Rng) -> Body {
-  side = if turn % 2 == 0 { -1.0 } else { 1.0 }
   Body {
-    at: vec(middle + side * (34.0 + rng.float() * 10.0), -60.0 - F64(turn) * 34.0),
+    at: vec(duct, -40.0 - F64(turn) * 68.0),
     angle: (rng.float() - 0.5) * tau,
     is_mirrored: rng.chance(0.5),
   }

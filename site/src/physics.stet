@@ -6,6 +6,9 @@ import ./geometry { Capsule, Vec }
 
 const solver_rounds = 5
 
+// Any faster, and a toy could pass through a wall between two steps.
+const fastest_fall = 520.0
+
 // Overlaps up to `slop` are left alone, so that a resting toy keeps its contacts. Deeper ones are
 // undone at `recovery_rate` times their depth each second, but never so fast as to throw a toy.
 const slop = 0.15
@@ -20,7 +23,9 @@ pub data Surface { rails: List<Capsule>, velocity: Vec = Vec.zero(), friction: F
 type Contact { toy: Int, other: Int?, touch: Touch, push: F64 = 0.0, drag: F64 = 0.0 }
 
 pub fn step(edit bodies: [Body], outline: Outline, surface: Surface, seconds: F64) {
-  for edit toy in bodies { toy.velocity.y += gravity * seconds }
+  for edit toy in bodies {
+    toy.velocity.y = min(toy.velocity.y + gravity * seconds, fastest_fall)
+  }
 
   inertia = outline.gyration * outline.gyration
   var found = find_contacts(bodies, outline, surface)

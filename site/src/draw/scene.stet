@@ -1,0 +1,39 @@
+// Draws the factory, from the back of the room to the front.
+import browser
+import graphics { Frame }
+import shading { Camera2d, srgb }
+import ../breeds { outline_of }
+import ../factory { Factory }
+import ../geometry { Rect, vec }
+import ./ankylosaur { Figure, plastics }
+import ./glassware
+import ./machine
+import ./pieces
+
+// `shown` is the part of the factory that the canvas shows.
+pub fn draw(canvas: HTMLCanvasElement, shown: Rect, factory: Factory) {
+  frame = Frame.new(canvas)
+  pixel_size = F32(shown.size().x) / F32(frame.width)
+  frame.render_to_screen(srgb(0x1d3a44), (edit pass) => {
+    pass.camera = Camera2d {
+      top_left: vec(shown.left, shown.top).to_f32(),
+      size: shown.size().to_f32(),
+    }
+
+    pieces.draw(edit pass, machine.back(factory), pixel_size)
+    ankylosaur.draw(edit pass, loose_toys(factory), outline_of(factory.breed), pixel_size)
+    glassware.draw(edit pass, factory.time, pixel_size)
+    pieces.draw(edit pass, machine.front(), pixel_size)
+  })
+}
+
+fn loose_toys(factory: Factory) -> List<Figure> {
+  var figures = List<Figure>()
+  for id, toy in factory.toys {
+    if factory.ledger.places[id] != :box {
+      figures.push(Figure(toy.body, plastics[id % plastics.size]))
+    }
+  }
+
+  figures
+}

@@ -1,0 +1,41 @@
+// Helpers for tests that open the page and look at its picture.
+import test_tabs { BrowserTab, css, open_blank_tab, wait }
+import ./geometry { Vec, vec }
+
+pub fn open_factory() -> BrowserTab {
+  tab = open_blank_tab()
+  tab.add_gpu()
+  tab.resize(1000, 660)
+  tab.set_gpu_drawing(false)
+  tab.visit("/")
+  tab
+}
+
+// Drawing is slow without a real GPU, so it's only on while this brings the picture up to date.
+pub fn redraw(tab: BrowserTab) {
+  tab.set_gpu_drawing(true)
+  wait(40ms)
+  tab.set_gpu_drawing(false)
+}
+
+// Where a place in the factory should be on the canvas. This doesn't ask the page's own camera.
+fn on_canvas(tab: BrowserTab, x: F64, y: F64) -> Vec {
+  canvas = tab.bounding_box(css("canvas"))
+  scale = min(canvas.width / 800.0, canvas.height / 432.0)
+  vec(canvas.width, canvas.height) / 2.0 + vec(x - 400.0, y - 216.0) * scale
+}
+
+pub type Hue = dark | white | red | yellow | green | blue | other
+
+// A rough name for the color at a place in the factory.
+pub fn hue_at(tab: BrowserTab, x: F64, y: F64) -> Hue {
+  at = on_canvas(tab, x, y)
+  color = tab.color_at(css("canvas"), at.x, at.y)
+  (r, g, b) = (Int(color.r), Int(color.g), Int(color.b))
+  if max(r, max(g, b)) < 125 { return :dark }
+  if r > g + 70 and r > b + 70 { return :red }
+  if g > r + 25 and g > b + 25 { return :green }
+  if r > b + 70 and g > b + 50 { return :yellow }
+  if b > r + 70 and b > g { return :blue }
+  if min(r, min(g, b)) > 165 { :white } else { :other }
+}
