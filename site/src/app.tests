@@ -16,3 +16,16 @@ test "the machine is drawn" {
 test "a browser with no GPU is told why there's no picture" {
   expect open_tab("/").is_visible("This page needs WebGPU.")
 }
+
+test "a correct toy reaches the shelf in a green box, and a backward one in a red box" {
+  set_time_limit(3m)
+  tab = open_factory()
+  redraw(tab)
+  expect hue_at(tab, 392.0, 12.5) == :dark
+
+  wait(11s)
+  redraw(tab)
+  expect hue_at(tab, 392.0, 12.5) == :red and hue_at(tab, 464.0, 12.5) == :green
+  expect hue_at(tab, 366.0, 18.0) == :white and hue_at(tab, 392.0, 28.0) == :yellow
+  expect hue_at(tab, 746.5, 137.0) == :green  // The dial's band of tolerance.
+}

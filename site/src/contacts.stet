@@ -2,7 +2,7 @@
 import ./geometry { Capsule, Rect, Vec }
 
 // Some capsules, with their bounds worked out once, since most pairs are nowhere near each other.
-pub type Solid { parts: List<Capsule>, part_bounds: List<Rect>, bounds: Rect }
+pub type Solid { parts: List<Capsule>, part_bounds: List<Rect>, pub readonly bounds: Rect }
 
 pub fn Solid.new(take parts: List<Capsule>) -> Solid {
   part_bounds = parts.map(part => part.bounds())

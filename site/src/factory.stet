@@ -6,21 +6,30 @@ import ./geometry { vec }
 import ./hopper { Dealer }
 import ./ledger { Boxed, Ledger, Place, ToyId, toy_count }
 import ./physics { Surface }
+import ./shelf
 import ./toy { Mishap, Toy }
 import ./track { Track }
 import ./way_back
 
 pub const step_seconds = 1.0 / 120.0
 
-// A toy is judged and boxed as its center of mass crosses this x.
+// A toy is judged and boxed as its center of mass crosses this x. No toy is fast enough to step
+// over the width.
 pub const exit = 732.0
+const exit_width = 4.0
 
+// How long a full shelf is left to be admired, from when its last box was filled.
+const display_seconds = 4.5
+
+// The batch began at the time `began_at`. Once it has a `ships_at`, no more toys join it.
 pub type Factory {
   pub readonly breed: Breed,
   pub readonly track: Track,
   pub readonly ledger: Ledger = Ledger(),
   pub readonly toys: List<Toy>,
   pub readonly time: F64 = 0.0,
+  began_at: F64 = 0.0,
+  pub readonly ships_at: F64? = none,
   dealer: Dealer = Dealer(),
   rng: Rng,
 }
@@ -41,6 +50,7 @@ pub fn Factory.step(edit self) {
   @simulate(:belt, way_back.belt, step_seconds)
   for id in 0..toy_count { @guide(id) }
   @feed()
+  if @ships_at is some(time) and @time > time + shelf.shipping_seconds { @begin_batch() }
 }
 
 // The deck shakes so fast that it needs two half steps.
@@ -103,7 +113,7 @@ fn Factory.watch_on_track(edit self, id: ToyId) {
   @toys[id].note_headway(@time)
   if @toys[id].mishap(outline_of(@breed), @track, @time) is some(mishap) {
     @throw_off(id, mishap)
-  } else if @toys[id].body.at.x >= exit {
+  } else if exit <= @toys[id].body.at.x < exit + exit_width {
     @pack(id)
   }
 }
@@ -117,10 +127,44 @@ fn Factory.throw_off(edit self, id: ToyId, mishap: Mishap) {
   @send(id, :belt)
 }
 
-// If no box is left, the toy walks on, off the end of the deck.
+// Between batches there's no box for the toy, so it walks on, off the end of the deck.
 fn Factory.pack(edit self, id: ToyId) {
+  // A toy is judged by the angle that the physics has given it, and by no other.
+  spec actual = old @toys[id].body
+  claim if @ledger.correct != old @ledger.correct {
+    @ledger.correct == old @ledger.correct + 1
+      and -0.1746 < actual.angle < 0.1746
+      and not actual.is_mirrored
+  }
+
+  if @ships_at is not none { return }
   body = @toys[id].body
   if @ledger.pack(Boxed { toy: id, angle: body.angle, is_mirrored: body.is_mirrored }) {
     @toys[id] = Toy(body, @time)
+    if @ledger.is_full() { @ships_at = @time + display_seconds }
   }
+}
+
+// How long the batch has taken so far, or took to fill its last box.
+pub fn Factory.batch_seconds(self) -> F64 {
+  if @ledger.is_full() and @ledger.boxes.last() is some(last) {
+    return @toys[last.toy].arrived - @began_at
+  }
+
+  @time - @began_at
+}
+
+// Sends the boxes away without waiting for the shelf to fill.
+pub fn Factory.ship_now(edit self) { @ships_at = min(@ships_at else @time, @time) }
+
+// A new batch has a new ledger. It has the toys that were left over, and a new one from the duct
+// for each that was shipped.
+fn Factory.begin_batch(edit self) {
+  last_batch = replace(edit @ledger, Ledger())
+  for id in 0..toy_count { @ledger.move(id, last_batch.places[id]) }
+  for turn, boxed in last_batch.boxes {
+    @toys[boxed.toy] = Toy(hopper.poured(turn, edit @rng), @time)
+  }
+
+  (@began_at, @ships_at) = (@time, none)
 }

@@ -30,3 +30,23 @@ test "a toy that's wiped off rides the belt and the tube back to the pile" {
   expect visited == [:feeder, :track, :belt, :tube, :pile]
   expect (factory.toys[id].body.at.x - hopper.middle).abs() < hopper.half_width
 }
+
+test "a full shelf is shipped, and new toys take the places of those that went" {
+  var factory = finished(:dumpling, [], 1)
+  (shipped, took) = (factory.ledger.toys_in(:box), factory.time)
+  factory.run_for(6.4)
+  expect factory.ledger.toys_in(:box) == shipped and factory.batch_seconds() == took
+
+  factory.run_for(0.12)
+  expect factory.ledger.boxes.is_empty() and factory.batch_seconds() < 0.1
+  expect shipped.all(id => factory.ledger.places[id] == :pile and factory.toys[id].body.at.y < 0.0)
+  expect factory.ledger.census().on_track > 0
+}
+
+test "a batch can be shipped early, and a toy that passes the exit meanwhile isn't boxed later" {
+  var factory = Factory(:clubtail, Track([]), 1)
+  while factory.ledger.boxes.size < 3 { factory.step() }
+  factory.ship_now()
+  factory.run_for(2.02)
+  expect factory.ledger.boxes.is_empty() and factory.ships_at is none
+}

@@ -71,3 +71,5 @@ pub fn Rect.around(center: Vec, size: Vec) -> Rect {
 }
 
 pub fn Rect.size(self) -> Vec { vec(@right - @left, @bottom - @top) }
+
+pub fn Rect.center(self) -> Vec { vec(@left + @right, @top + @bottom) / 2.0 }

@@ -9,9 +9,11 @@ import ../geometry { Capsule }
 import ./paint { Paint, from_line, glossy, melt, shadow_offset, stroke, taper, toward_light }
 import ./pieces { charcoal, cream }
 
-pub const plastics = [
+const plastics = [
   srgb(0xff7a4d), srgb(0x9ad63f), srgb(0x45c1f5), srgb(0xffc531), srgb(0xff7fb5), srgb(0xb392ff),
 ]
+
+pub fn plastic_of(toy: Int) -> Rgb { plastics[toy.floor_mod(plastics.size)] }
 
 pub data Figure { at: Vec2, angle: F32, mirror: F32, scale: F32, color: Rgb }
 

@@ -13,6 +13,7 @@ pub const steel = srgb(0xcfdbe0)
 pub const iron = srgb(0x3d4c59)
 pub const charcoal = srgb(0x1b222b)
 pub const scarlet = srgb(0xd9503a)
+pub const leaf = srgb(0x35a862)
 pub const oak = srgb(0xb57c48)
 pub const cream = srgb(0xf7ecd2)
 

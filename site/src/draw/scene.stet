@@ -5,8 +5,10 @@ import shading { Camera2d, srgb }
 import ../breeds { outline_of }
 import ../factory { Factory }
 import ../geometry { Rect, vec }
-import ./ankylosaur { Figure, plastics }
+import ./ankylosaur { Figure, plastic_of }
+import ./boxes
 import ./glassware
+import ./inspector
 import ./machine
 import ./pieces
 
@@ -14,25 +16,33 @@ import ./pieces
 pub fn draw(canvas: HTMLCanvasElement, shown: Rect, factory: Factory) {
   frame = Frame.new(canvas)
   pixel_size = F32(shown.size().x) / F32(frame.width)
+  (outline, parcels) = (outline_of(factory.breed), boxes.parcels(factory))
   frame.render_to_screen(srgb(0x1d3a44), (edit pass) => {
     pass.camera = Camera2d {
       top_left: vec(shown.left, shown.top).to_f32(),
       size: shown.size().to_f32(),
     }
 
-    pieces.draw(edit pass, machine.back(factory), pixel_size)
-    ankylosaur.draw(edit pass, loose_toys(factory), outline_of(factory.breed), pixel_size)
+    pieces.draw(
+      edit pass,
+      boxes.shelves() + machine.back(factory) + inspector.parts(factory),
+      pixel_size,
+    )
+    ankylosaur.draw(edit pass, loose_toys(factory), outline, pixel_size)
     glassware.draw(edit pass, factory.time, pixel_size)
-    pieces.draw(edit pass, machine.front(), pixel_size)
+    pieces.draw(
+      edit pass,
+      machine.front() + parcels.flat_map(parcel => parcel.carton()),
+      pixel_size,
+    )
+    ankylosaur.draw(edit pass, parcels.map(parcel => parcel.toy), outline, pixel_size)
   })
 }
 
 fn loose_toys(factory: Factory) -> List<Figure> {
   var figures = List<Figure>()
   for id, toy in factory.toys {
-    if factory.ledger.places[id] != :box {
-      figures.push(Figure(toy.body, plastics[id % plastics.size]))
-    }
+    if factory.ledger.places[id] != :box { figures.push(Figure(toy.body, plastic_of(id))) }
   }
 
   figures
