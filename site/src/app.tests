@@ -27,5 +27,17 @@ test "a correct toy reaches the shelf in a green box, and a backward one in a re
   redraw(tab)
   expect hue_at(tab, 392.0, 12.5) == :red and hue_at(tab, 464.0, 12.5) == :green
   expect hue_at(tab, 366.0, 18.0) == :white and hue_at(tab, 392.0, 28.0) == :yellow
-  expect hue_at(tab, 746.5, 137.0) == :green  // The dial's band of tolerance.
+  expect hue_at(tab, 754.5, 135.0) == :green  // The dial's band of tolerance.
+}
+
+test "the wiper's card says which poses it passed" {
+  set_time_limit(3m)
+  tab = open_factory()
+  wait(8s)
+  redraw(tab)
+  expect tab.texts(css(".gauge text"))
+    == ["Wiper 22 mm", "2 passed", "2 passed", "2 fell", "2 fell"]
+  expect hue_at(tab, 420.0, 204.5) == :yellow  // The wiper's pivot.
+  expect hue_at(tab, 460.0, 144.0) == :green and hue_at(tab, 460.0, 194.0) == :red  // Its bars.
+  expect hue_at(tab, 395.0, 142.0) == :green  // The marching toy that heads the first row.
 }

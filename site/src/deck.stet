@@ -10,7 +10,7 @@ pub const top = 252.0
 pub const radius = 2.0
 
 // The far lip of a notch is bent down, so that a toy which has bridged the gap can climb out.
-const lip_droop = 5.5
+pub const lip_droop = 5.5
 const lip_length = 28.0
 
 // The deck rises as it goes forward and sinks as it comes back. So it grips the toys on the way

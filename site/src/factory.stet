@@ -2,6 +2,7 @@
 import random { Rng }
 import ./breeds { Breed, outline_of }
 import ./deck
+import ./gauges { Gauges }
 import ./geometry { vec }
 import ./hopper { Dealer }
 import ./ledger { Boxed, Ledger, Place, ToyId, toy_count }
@@ -26,6 +27,7 @@ pub type Factory {
   pub readonly breed: Breed,
   pub readonly track: Track,
   pub readonly ledger: Ledger = Ledger(),
+  pub readonly gauges: Gauges = Gauges(),
   pub readonly toys: List<Toy>,
   pub readonly time: F64 = 0.0,
   began_at: F64 = 0.0,
@@ -111,6 +113,7 @@ fn Factory.spit_out(edit self, id: ToyId) {
 
 fn Factory.watch_on_track(edit self, id: ToyId) {
   @toys[id].note_headway(@time)
+  @gauges.follow(id, @toys[id].body, @track, @time)
   if @toys[id].mishap(outline_of(@breed), @track, @time) is some(mishap) {
     @throw_off(id, mishap)
   } else if exit <= @toys[id].body.at.x < exit + exit_width {
@@ -124,6 +127,7 @@ fn Factory.throw_off(edit self, id: ToyId, mishap: Mishap) {
     @toys[id].body.spin = -2.0 - @rng.float() * 5.0
   }
 
+  @gauges.note_fall(id, @time)
   @send(id, :belt)
 }
 

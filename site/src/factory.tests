@@ -1,3 +1,4 @@
+import ./body { Pose }
 import ./track { Obstacle }
 
 // Runs until the boxes are full, or for five minutes.
@@ -49,4 +50,17 @@ test "a batch can be shipped early, and a toy that passes the exit meanwhile isn
   factory.ship_now()
   factory.run_for(2.02)
   expect factory.ledger.boxes.is_empty() and factory.ships_at is none
+}
+
+// How many toys left the only obstacle in this pose, by its gauge.
+fn left_as(factory: Factory, pose: Pose, other_way_up: Pose) -> Int {
+  factory.gauges.of(0).count(pose, :passed) + factory.gauges.of(0).count(other_way_up, :flipped)
+}
+
+test "what a gauge says has passed is what arrives in the boxes" {
+  obstacle = each(Obstacle(:ledge, 660, 26), Obstacle(:ledge, 660, 44), Obstacle(:wiper, 660, 26))
+  factory = finished(each(Breed.all), [obstacle], 1)
+  arrived = factory.ledger.boxes.map(boxed => factory.toys[boxed.toy].body.pose())
+  expect left_as(factory, :marching, :back_tail_first) == arrived.count(pose => pose == :marching)
+  expect left_as(factory, :backward, :back_head_first) == arrived.count(pose => pose == :backward)
 }

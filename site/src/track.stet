@@ -1,6 +1,6 @@
 // What the player has fitted to the track. It's all in whole millimeters.
 
-pub const first_site = 256
+pub const first_site = 268
 pub const last_site = 660
 
 // Obstacles stand at least this far apart, so that a toy has settled from one before the next.

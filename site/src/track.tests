@@ -17,6 +17,6 @@ test "ledges share 80 mm, and removing one gives its drop back" {
 }
 
 test "an obstacle is kept on the track, and within its sizes" {
-  expect Obstacle(:notch, 0, 99) == Obstacle { kind: :notch, at: 256, size: 36 }
+  expect Obstacle(:notch, 0, 99) == Obstacle { kind: :notch, at: 268, size: 36 }
   expect Obstacle(:ledge, 999, -5) == Obstacle { kind: :ledge, at: 660, size: 6 }
 }

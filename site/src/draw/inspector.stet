@@ -7,7 +7,8 @@ import ../geometry { Vec, heading, vec }
 import ../ledger { tolerance_degrees }
 import ./pieces { Piece, block, brass, charcoal, cream, disc, leaf, rod, scarlet }
 
-pub const dial = Vec { x: exit + 12.0, y: 160.0 }
+const dial = Vec { x: exit + 20.0, y: 158.0 }
+pub const readout = Vec { x: dial.x, y: 197.0 }
 const lamplight = srgb(0xffe2a0)
 
 pub fn parts(factory: Factory) -> List<Piece> {
@@ -21,8 +22,9 @@ pub fn parts(factory: Factory) -> List<Piece> {
     rod(lamp, foot - vec(0.0, 6.0), 13.0, light * 0.25, :glow),
     rod(lamp, foot, 0.45, light, :flat),
     disc(lamp, 4.5, light),
-    block(vec(dial.x, 197.0), vec(64.0, 20.0), 4.0, brass),
-    block(vec(dial.x, 198.0), vec(57.0, 13.0), 2.0, charcoal, :flat),
+    rod(dial, dial - vec(0.0, 39.0), 2.0, brass),
+    block(readout, vec(78.0, 20.0), 4.0, brass),
+    block(readout, vec(71.0, 13.0), 2.0, charcoal, :flat),
   ]
     + face()
     + needle((last?.angle else 0.0) + quiver)

@@ -10,6 +10,7 @@ import ./boxes
 import ./glassware
 import ./inspector
 import ./machine
+import ./obstacles
 import ./pieces
 
 // `shown` is the part of the factory that the canvas shows.
@@ -17,24 +18,16 @@ pub fn draw(canvas: HTMLCanvasElement, shown: Rect, factory: Factory) {
   frame = Frame.new(canvas)
   pixel_size = F32(shown.size().x) / F32(frame.width)
   (outline, parcels) = (outline_of(factory.breed), boxes.parcels(factory))
+  behind =
+    boxes.shelves() + machine.back(factory) + inspector.parts(factory) + obstacles.parts(factory)
+  in_front = machine.front() + parcels.flat_map(parcel => parcel.carton())
+  top_left = vec(shown.left, shown.top).to_f32()
   frame.render_to_screen(srgb(0x1d3a44), (edit pass) => {
-    pass.camera = Camera2d {
-      top_left: vec(shown.left, shown.top).to_f32(),
-      size: shown.size().to_f32(),
-    }
-
-    pieces.draw(
-      edit pass,
-      boxes.shelves() + machine.back(factory) + inspector.parts(factory),
-      pixel_size,
-    )
-    ankylosaur.draw(edit pass, loose_toys(factory), outline, pixel_size)
+    pass.camera = Camera2d { top_left, size: shown.size().to_f32() }
+    pieces.draw(edit pass, behind, pixel_size)
+    ankylosaur.draw(edit pass, obstacles.icons(factory) + loose_toys(factory), outline, pixel_size)
     glassware.draw(edit pass, factory.time, pixel_size)
-    pieces.draw(
-      edit pass,
-      machine.front() + parcels.flat_map(parcel => parcel.carton()),
-      pixel_size,
-    )
+    pieces.draw(edit pass, in_front, pixel_size)
     ankylosaur.draw(edit pass, parcels.map(parcel => parcel.toy), outline, pixel_size)
   })
 }

@@ -1,0 +1,57 @@
+// Each obstacle keeps count of the poses that came to it, and of what became of them.
+import ./body { Body, Pose }
+import ./ledger { ToyId }
+import ./track { Track, spacing }
+
+// A toy's pose is noted this far before an obstacle, just before its nose could touch it. It's
+// noted again where the next obstacle's count could begin.
+const approach = 38.0
+const runout = F64(spacing) - approach
+
+// A toy that's `flipped` got past, but the other way up.
+pub table Outcome | sign: Str {
+  passed          | "✓"
+  flipped         | "↻"
+  fell            | "✕"
+}
+
+pub data Reading { pose: Pose, outcome: Outcome, time: F64 }
+
+pub type Gauge { counts: Map<(Pose, Outcome), Int> = Map(), pub readonly latest: Reading? = none }
+
+pub fn Gauge.count(self, pose: Pose, outcome: Outcome) -> Int {
+  @counts.get((pose, outcome)) else 0
+}
+
+// A toy that's partway past an obstacle, and the pose that it came in.
+type Visit { obstacle: Int, pose: Pose }
+
+pub type Gauges { by_obstacle: Map<Int, Gauge> = Map(), visits: Map<ToyId, Visit> = Map() }
+
+pub fn Gauges.new() -> Gauges { Gauges {} }
+
+pub fn Gauges.of(self, obstacle: Int) -> Gauge { @by_obstacle.get(obstacle) else Gauge {} }
+
+// Call this at every step, for each toy on the track.
+pub fn Gauges.follow(edit self, toy: ToyId, body: Body, track: Track, time: F64) {
+  if @visits.get(toy) is some(visit) {
+    if body.at.x < F64(track.obstacles[visit.obstacle].at) + runout { return }
+    @end_visit(toy, if body.pose() == visit.pose { :passed } else { :flipped }, time)
+  }
+
+  // A toy that's already well inside, as when an obstacle is put down on it, isn't a fair trial.
+  for id, obstacle in track.obstacles {
+    if approach - 6.0 < F64(obstacle.at) - body.at.x <= approach {
+      @visits[toy] = Visit { obstacle: id, pose: body.pose() }
+    }
+  }
+}
+
+pub fn Gauges.note_fall(edit self, toy: ToyId, time: F64) { @end_visit(toy, :fell, time) }
+
+fn Gauges.end_visit(edit self, toy: ToyId, outcome: Outcome, time: F64) {
+  visit = @visits.swap_remove(toy) else return
+  edit gauge = @by_obstacle.get_or_insert(visit.obstacle, Gauge {})
+  gauge.counts.get_or_insert((visit.pose, outcome), 0) += 1
+  gauge.latest = Reading { pose: visit.pose, outcome, time }
+}

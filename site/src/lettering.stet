@@ -1,0 +1,49 @@
+// The words in the picture. They're in an SVG that lies over the canvas and shares its units, so
+// they're sharp at any size, and a screen reader can read them.
+import math { pi }
+import ./body { Pose }
+import ./cards
+import ./draw/inspector { readout }
+import ./game
+import ./gauges { Gauge }
+import ./geometry { Rect }
+import ./ledger { Boxed }
+import ./track { Obstacle }
+
+pub view Lettering(shown: Rect) {
+  live obstacles = game.factory.track.obstacles
+  live gauges = game.factory.gauges
+  live verdict = game.factory.ledger.boxes.last().map(boxed => describe(boxed)) else "exit angle"
+
+  <svg class="lettering" viewBox="{shown.left} {shown.top} {shown.size().x} {shown.size().y}">
+    for id, obstacle in @obstacles key id { <Card obstacle={obstacle} gauge={@gauges.of(id)}/> }
+    <text class="readout" x={readout.x} y={readout.y}>{@verdict}</text>
+  </svg>
+}
+
+view Card(obstacle: Obstacle, gauge: Gauge) {
+  <g class="gauge">
+    <text class="title" x={obstacle.at} y={cards.top + cards.title_height / 2.0}>
+      "{obstacle.kind.title} {obstacle.size} mm"
+    </text>
+    for pose in Pose.all {
+      <g role="group" aria-label={pose.label}>
+        for bar in cards.bars(obstacle, gauge, pose) key bar.outcome {
+          <text class="count" x={bar.bounds.center().x} y={bar.bounds.center().y}>{bar.words}</text>
+        }
+      </g>
+    }
+  </g>
+}
+
+fn describe(boxed: Boxed) -> Text {
+  degrees = (boxed.angle.abs() * 180.0 / pi).to_fixed(0)
+  if boxed.is_correct() { return "{degrees}° correct" }
+  if boxed.angle.cos() < 0.0 { return "{degrees}° on its back" }
+  if boxed.is_mirrored { "backward" } else { "{degrees}° tilted" }
+}
+
+expect describe(Boxed { toy: 0, angle: -0.05, is_mirrored: false }) == "3° correct"
+expect describe(Boxed { toy: 0, angle: 0.35, is_mirrored: false }) == "20° tilted"
+expect describe(Boxed { toy: 0, angle: 0.0, is_mirrored: true }) == "backward"
+expect describe(Boxed { toy: 0, angle: -2.8, is_mirrored: true }) == "160° on its back"
