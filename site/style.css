@@ -14,3 +14,5 @@ html, body { margin: 0; height: 100%; overflow: hidden; }
 .lettering .title { fill: #1b222b; font-size: 8.5px; }
 .lettering .count { fill: white; font-size: 7.5px; }
 .lettering .readout { fill: #ffe2a0; font-size: 7px; }
+.lettering .chalk { fill: #e3f1ff; font-size: 9.5px; }
+.lettering .chalk.small { font-size: 7.5px; font-weight: 500; }

@@ -37,7 +37,15 @@ test "the wiper's card says which poses it passed" {
   redraw(tab)
   expect tab.texts(css(".gauge text"))
     == ["Wiper 22 mm", "2 passed", "2 passed", "2 fell", "2 fell"]
-  expect hue_at(tab, 420.0, 204.5) == :yellow  // The wiper's pivot.
+  expect hue_at(tab, 420.0, 211.0) == :yellow  // The wiper's pivot.
   expect hue_at(tab, 460.0, 144.0) == :green and hue_at(tab, 460.0, 194.0) == :red  // Its bars.
   expect hue_at(tab, 395.0, 142.0) == :green  // The marching toy that heads the first row.
+}
+
+test "the room has a poster, and a window with a sky in it" {
+  set_time_limit(3m)
+  tab = open_factory()
+  redraw(tab)
+  expect hue_at(tab, 238.0, 85.0) == :blue and hue_at(tab, 283.0, 60.0) == :red
+  expect hue_at(tab, 260.0, 135.0) == :blue and hue_at(tab, 260.0, 300.0) == :dark
 }

@@ -66,5 +66,5 @@ pub fn rails(track: Track) -> List<Capsule> {
 pub fn blade(track: Track, wiper: Obstacle) -> Capsule {
   x = F64(wiper.at)
   tip = level_at(track, x) - F64(wiper.size) - radius
-  Capsule { from: vec(x, tip - 24.0), to: vec(x, tip), radius }
+  Capsule { from: vec(x, tip - 17.0), to: vec(x, tip), radius }
 }

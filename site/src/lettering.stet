@@ -3,6 +3,7 @@
 import math { pi }
 import ./body { Pose }
 import ./cards
+import ./draw/blueprint
 import ./draw/inspector { readout }
 import ./game
 import ./gauges { Gauge }
@@ -17,6 +18,12 @@ pub view Lettering(shown: Rect) {
 
   <svg class="lettering" viewBox="{shown.left} {shown.top} {shown.size().x} {shown.size().y}">
     for id, obstacle in @obstacles key id { <Card obstacle={obstacle} gauge={@gauges.of(id)}/> }
+    <text class="chalk" x={blueprint.center.x} y={blueprint.center.y - 33.0}>
+      "Ship this way →"
+    </text>
+    <text class="chalk small" x={blueprint.center.x} y={blueprint.center.y + 38.0}>
+      "center of mass"
+    </text>
     <text class="readout" x={readout.x} y={readout.y}>{@verdict}</text>
   </svg>
 }

@@ -74,7 +74,10 @@ fn Mold.color_at(self, position: Vec2, figure: Figure, pixel_size: F32) -> Rgba 
   at = figure.to_own(position - figure.at) / figure.scale
   (light, skin) = (figure.to_own(toward_light), figure.color.mix(cream, 0.3))
   var paint = Paint(pixel_size / figure.scale)
-  paint.shadow(@silhouette(at - figure.to_own(shadow_offset)), 0.45 * figure.scale.powi(2))
+  paint.shadow(
+    @silhouette(at - figure.to_own(shadow_offset)),
+    0.45 * min(figure.scale, 1.0).powi(2),
+  )
   if @silhouette(at) > 6 { return paint.color }
 
   paint_leg(edit paint, at + vec2(3.2, 0.2), @front_leg, skin * 0.4, light)

@@ -56,7 +56,7 @@ fn hardware(obstacle: Obstacle, gauge: Gauge, factory: Factory) -> List<Piece> {
       blade = deck.blade(factory.track, obstacle)
       tip = blade.from + (blade.to - blade.from).rotate(heading(swing(gauge, factory.time)))
       [
-        rod(vec(x, cards.top), blade.from, 1.6, steel * 0.7),
+        rod(vec(x, cards.top + 4.0), blade.from, 1.6, steel * 0.7),
         rod(blade.from, tip, blade.radius + 0.4, color, :stripes),
         disc(blade.from, 4.0, color),
       ]
@@ -68,7 +68,7 @@ fn hardware(obstacle: Obstacle, gauge: Gauge, factory: Factory) -> List<Piece> {
 fn swing(gauge: Gauge, time: F64) -> F64 {
   latest = gauge.latest else return 0.0
   age = time - latest.time
-  if latest.outcome == :fell { (age * 20.0).sin() * (-6.0 * age).exp() } else { 0.0 }
+  if latest.outcome == :fell { (age * 20.0).sin() * (-6.0 * age).exp() * 0.7 } else { 0.0 }
 }
 
 fn card(obstacle: Obstacle, gauge: Gauge, time: F64) -> List<Piece> {

@@ -1,31 +1,36 @@
 // Draws the factory, from the back of the room to the front.
 import browser
 import graphics { Frame }
-import shading { Camera2d, srgb }
+import shading { Camera2d, black }
 import ../breeds { outline_of }
 import ../factory { Factory }
 import ../geometry { Rect, vec }
 import ./ankylosaur { Figure, plastic_of }
+import ./blueprint
 import ./boxes
 import ./glassware
 import ./inspector
 import ./machine
 import ./obstacles
 import ./pieces
+import ./room
 
 // `shown` is the part of the factory that the canvas shows.
 pub fn draw(canvas: HTMLCanvasElement, shown: Rect, factory: Factory) {
   frame = Frame.new(canvas)
   pixel_size = F32(shown.size().x) / F32(frame.width)
   (outline, parcels) = (outline_of(factory.breed), boxes.parcels(factory))
-  behind =
-    boxes.shelves() + machine.back(factory) + inspector.parts(factory) + obstacles.parts(factory)
-  in_front = machine.front() + parcels.flat_map(parcel => parcel.carton())
+  on_wall = boxes.shelves() + blueprint.sheet()
+  behind = on_wall + machine.back(factory) + inspector.parts(factory) + obstacles.parts(factory)
+  figures = [blueprint.figure(outline)] + obstacles.icons(factory) + loose_toys(factory)
+  in_front =
+    machine.front() + blueprint.plumb_line(outline) + parcels.flat_map(parcel => parcel.carton())
   top_left = vec(shown.left, shown.top).to_f32()
-  frame.render_to_screen(srgb(0x1d3a44), (edit pass) => {
+  frame.render_to_screen(black, (edit pass) => {
     pass.camera = Camera2d { top_left, size: shown.size().to_f32() }
+    room.draw(edit pass, factory.time, pixel_size)
     pieces.draw(edit pass, behind, pixel_size)
-    ankylosaur.draw(edit pass, obstacles.icons(factory) + loose_toys(factory), outline, pixel_size)
+    ankylosaur.draw(edit pass, figures, outline, pixel_size)
     glassware.draw(edit pass, factory.time, pixel_size)
     pieces.draw(edit pass, in_front, pixel_size)
     ankylosaur.draw(edit pass, parcels.map(parcel => parcel.toy), outline, pixel_size)
