@@ -42,6 +42,20 @@ pub fn Factory.new(breed: Breed, take track: Track, seed: Int) -> Factory {
   Factory { breed, track, toys, rng }
 }
 
+// Changes the track while it runs. The toys that are on it go up or down with the deck.
+pub fn Factory.refit(edit self, take track: Track) {
+  for id, obstacle in @track.obstacles {
+    if track.obstacles.get(id) != obstacle { @gauges.forget(id) }
+  }
+
+  for id in @ledger.toys_in(:track) {
+    edit at = @toys[id].body.at
+    at.y += deck.level_at(track, at.x) - deck.level_at(@track, at.x)
+  }
+
+  @track = track
+}
+
 pub fn Factory.run_for(edit self, seconds: F64) {
   for _ in 0..(seconds / step_seconds).round().to_int_clamped() { @step() }
 }

@@ -1,5 +1,5 @@
 import ./body { Pose }
-import ./track { Obstacle }
+import ./track { Kind, Obstacle }
 
 // Runs until the boxes are full, or for five minutes.
 fn finished(breed: Breed, obstacles: [Obstacle], seed: Int) -> Factory {
@@ -63,4 +63,55 @@ test "what a gauge says has passed is what arrives in the boxes" {
   arrived = factory.ledger.boxes.map(boxed => factory.toys[boxed.toy].body.pose())
   expect left_as(factory, :marching, :back_tail_first) == arrived.count(pose => pose == :marching)
   expect left_as(factory, :backward, :back_head_first) == arrived.count(pose => pose == :backward)
+}
+
+test "taking a ledge out lifts the toys after it, and clears only its own gauge" {
+  var track = Track([Obstacle(:wiper, 270, 40), Obstacle(:ledge, 370, 30)])
+  var factory = Factory(:clubtail, track, 1)
+  factory.run_for(12.0)
+  expect factory.gauges.of(1).latest is not none
+  track.remove(1)
+  factory.refit(track)
+  factory.run_for(0.5)
+  expect not factory.ledger.places.has(:belt)
+  expect factory.gauges.of(0).latest is not none and factory.gauges.of(1).latest is none
+}
+
+// Whether a toy is in the part of the picture where the ledger says that it is.
+fn is_where_it_belongs(factory: Factory, id: ToyId) -> Bool {
+  (at, seconds) = (factory.toys[id].body.at, factory.time - factory.toys[id].arrived)
+  match factory.ledger.places[id] {
+    :pile => 52.0 < at.x < 216.0 and at.y < 180.0
+    :feeder => 52.0 < at.x < 216.0 and at.y < 219.0 and seconds < 1.1
+    :track => 86.0 < at.x < 800.0 and at.y < 345.0 and seconds < 40.0
+    :belt => 0.0 < at.x < 800.0 and at.y < 395.0 and seconds < 12.0
+    :tube => 0.0 < at.x < 80.0 and seconds < 2.0
+    :box => true
+  }
+}
+
+type Slot = Int where 0 <= it < 5
+data Refit { id: Slot, kind: Kind, place: u8, size: u8 }
+type Refits = List<Refit> where it.size <= 8
+
+test "however the track is cut while it runs, no toy strays or gets stuck" (
+  breed: Breed,
+  refits: Refits,
+  seed: u8,
+) {
+  set_time_limit(5m)
+  var factory = Factory(breed, Track([]), seed)
+  factory.run_for(8.0)
+  for refit in refits {
+    var track = factory.track
+    _ = track.fit_near(
+      refit.id,
+      Obstacle(refit.kind, 260 + Int(refit.place) * 37 % 410, refit.size % 50),
+    )
+    factory.refit(track)
+    for _ in 0..20 {
+      factory.run_for(0.2)
+      for id in 0..toy_count { expect is_where_it_belongs(factory, id) }
+    }
+  }
 }

@@ -55,3 +55,9 @@ fn Gauges.end_visit(edit self, toy: ToyId, outcome: Outcome, time: F64) {
   gauge.counts.get_or_insert((visit.pose, outcome), 0) += 1
   gauge.latest = Reading { pose: visit.pose, outcome, time }
 }
+
+// Starts an obstacle's count again, as when it has been changed.
+pub fn Gauges.forget(edit self, obstacle: Int) {
+  _ = @by_obstacle.swap_remove(obstacle)
+  @visits.retain((_, visit) => visit.obstacle != obstacle)
+}

@@ -73,3 +73,7 @@ pub fn Rect.around(center: Vec, size: Vec) -> Rect {
 pub fn Rect.size(self) -> Vec { vec(@right - @left, @bottom - @top) }
 
 pub fn Rect.center(self) -> Vec { vec(@left + @right, @top + @bottom) / 2.0 }
+
+pub fn Rect.has(self, point: Vec) -> Bool {
+  @left <= point.x < @right and @top <= point.y < @bottom
+}

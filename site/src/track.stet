@@ -57,17 +57,28 @@ pub fn Track.fit(edit self, id: Int, obstacle: Obstacle) -> Bool {
 
   claim if old @obstacles.is_empty() { result }
 
-  is_crowded =
-    @obstacles.any((other_id, other) => other_id != id and (other.at - obstacle.at).abs() < spacing)
-  if is_crowded or obstacle.drop() > @drop_left_for(id) { return false }
+  if not @has_room(id, obstacle.at) or obstacle.drop() > @drop_left_for(id) { return false }
   @obstacles[id] = obstacle
   true
+}
+
+// Fits it at the nearest place that has room, and with less of a drop if that's all there is.
+pub fn Track.fit_near(edit self, id: Int, wanted: Obstacle) -> Bool {
+  sites = List.filled_by(last_site - first_site + 1, i => first_site + i)
+  at = sites.filter(site => @has_room(id, site)).min_by(site => (site - wanted.at).abs())
+    else return false
+  excess = max(wanted.drop() - @drop_left_for(id), 0)
+  @fit(id, Obstacle(wanted.kind, at, wanted.size - excess))
+}
+
+fn Track.has_room(self, id: Int, at: Int) -> Bool {
+  @obstacles.all((other_id, other) => other_id == id or (other.at - at).abs() >= spacing)
 }
 
 pub fn Track.remove(edit self, id: Int) { _ = @obstacles.swap_remove(id) }
 
 // The most that this obstacle could drop, with the others as they are.
-pub fn Track.drop_left_for(self, id: Int) -> Int {
+fn Track.drop_left_for(self, id: Int) -> Int {
   own = @obstacles.get(id)?.drop() else 0
   most_drop - @obstacles.values().sum(obstacle => obstacle.drop()) + own
 }
