@@ -3,7 +3,35 @@
 
 html, body { margin: 0; height: 100%; overflow: hidden; }
 
-.stage { position: fixed; inset: 0; background: #1d3a44; user-select: none; }
+main { display: grid; grid-template: auto minmax(0, 1fr) auto / minmax(0, 1fr); height: 100dvh; background: #101c23; }
+header, footer { display: flex; flex-wrap: wrap; align-items: center; gap: 0.4rem 1.5rem; padding: 0.45rem 1rem; }
+
+h1 { margin: 0; font: 800 1.3rem ui-rounded, system-ui, sans-serif; color: #f7ecd2; white-space: nowrap; }
+h1 span { display: inline-block; color: #ffc531; rotate: -10deg; }
+
+.figures { display: flex; align-items: baseline; gap: 0.5rem; color: #9db2bd; white-space: nowrap; }
+.figures p, .adjuster p { margin: 0; }
+.figures b { display: inline-block; min-width: 1ch; font-size: 1.2rem; font-variant-numeric: tabular-nums; color: #f7ecd2; }
+.census { margin-left: auto; }
+.score b { min-width: 2ch; text-align: right; }
+.score p:first-child b { color: #7fe08f; }
+.score p:last-child b { min-width: 3ch; }
+
+.profile { width: 20px; height: 20px; fill: none; stroke-width: 3; stroke-linecap: round; stroke-linejoin: round; }
+.kind-ledge { stroke: #7cc4ff; }
+.kind-notch { stroke: #ff9ecb; }
+.kind-wiper { stroke: #ffd23f; }
+
+/* Its size doesn't depend on what's in it, or the picture would jump in the middle of a drag. */
+.adjuster { display: flex; flex: 1 1 20rem; min-width: 0; align-items: center; gap: 0.75rem; height: 2.5rem; line-height: 1.2; }
+.adjuster label { display: flex; flex: 0 1 20rem; min-width: 0; align-items: center; gap: 0.75rem; }
+.adjuster input { min-width: 0; }
+.adjuster output { white-space: nowrap; font-variant-numeric: tabular-nums; }
+footer .row { --gap: 0.25rem; }
+footer .icon[aria-pressed="true"] { color: #101c23; background: #ffc531; }
+.toasts { --toasts-inset: auto 1rem 4.5rem auto; }
+
+.stage { position: relative; background: #1d3a44; user-select: none; }
 .stage canvas, .lettering { position: absolute; inset: 0; width: 100%; height: 100%; }
 .stage canvas { touch-action: none; }
 .stage > p { position: absolute; inset: 40% 1rem auto; text-align: center; }

@@ -1,5 +1,5 @@
 import test_tabs { css, open_tab, wait }
-import ./looking { hue_at, open_factory, redraw }
+import ./looking { card_titles, drag, hue_at, open_factory, point_at, redraw }
 
 with test_tabs
 
@@ -48,4 +48,62 @@ test "the room has a poster, and a window with a sky in it" {
   redraw(tab)
   expect hue_at(tab, 238.0, 85.0) == :blue and hue_at(tab, 283.0, 60.0) == :red
   expect hue_at(tab, 260.0, 135.0) == :blue and hue_at(tab, 260.0, 300.0) == :dark
+}
+
+test "the pointer cuts a notch and a ledge in the deck, and slides a card along" {
+  set_time_limit(3m)
+  tab = open_factory()
+  drag(tab, (535.0, 252.0), (565.0, 252.0))
+  tab.click("Ledge")
+  drag(tab, (655.0, 252.0), (655.0, 292.0))
+  drag(tab, (420.0, 150.0), (320.0, 150.0))
+  redraw(tab)
+  expect card_titles(tab) == ["Wiper 22 mm", "Notch 30 mm", "Ledge 40 mm"]
+  expect hue_at(tab, 525.0, 254.0) == :white and hue_at(tab, 545.0, 254.0) == :dark
+  expect hue_at(tab, 680.0, 254.0) == :dark and hue_at(tab, 680.0, 294.0) == :white
+  expect hue_at(tab, 655.0, 275.0) == :blue
+  expect hue_at(tab, 320.0, 211.0) == :yellow and hue_at(tab, 420.0, 211.0) != :yellow
+}
+
+test "the pointer shows where a click would cut" {
+  set_time_limit(3m)
+  tab = open_factory()
+  tab.click("Ledge")
+  point_at(tab, 620.0, 300.0)
+  redraw(tab)
+  expect hue_at(tab, 620.0, 269.0) == :blue and card_titles(tab) == ["Wiper 22 mm"]
+}
+
+test "an obstacle can be fitted by keys, resized, removed and brought back" {
+  set_time_limit(3m)
+  tab = open_factory()
+  expect tab.is_disabled("Undo")
+  for key in ["1", "n", "w", "w", "s"] { tab.press(key) }
+  expect card_titles(tab) == ["Wiper 22 mm", "Ledge 17 mm"]
+  tab.type("Drop", "30")
+  tab.click("Remove")
+  expect card_titles(tab) == ["Wiper 22 mm"]
+  tab.click("Undo")
+  expect card_titles(tab) == ["Wiper 22 mm", "Ledge 30 mm"]
+
+  for _ in 0..3 { tab.press("n") }
+  expect card_titles(tab).size == 4 and tab.has_text(css(".toast"), "There's no room.")
+}
+
+test "the scoreboard adds up, and its clock can be stopped or hurried" {
+  set_time_limit(3m)
+  tab = open_factory()
+  tab.click("Pause")
+  wait(2s)
+  expect tab.texts(css(".figures p"))
+    == ["16 hopper", "4 track", "0 boxed", "20 toys", "0 of 12 correct", "12 s"]
+  tab.click("Pause")
+  tab.click("Fast forward")
+  wait(2s)
+  expect tab.texts(css(".figures p"))
+    == ["14 hopper", "3 track", "3 boxed", "20 toys", "2 of 12 correct", "20 s"]
+  expect tab.texts(css(".readout")) == ["3° correct"]
+  tab.click("New batch")
+  wait(550ms)
+  expect tab.texts(css(".score p")) == ["0 of 12 correct", "0 s"]
 }

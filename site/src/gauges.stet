@@ -19,6 +19,8 @@ pub data Reading { pose: Pose, outcome: Outcome, time: F64 }
 
 pub type Gauge { counts: Map<(Pose, Outcome), Int> = Map(), pub readonly latest: Reading? = none }
 
+pub fn Gauge.new() -> Gauge { Gauge {} }
+
 pub fn Gauge.count(self, pose: Pose, outcome: Outcome) -> Int {
   @counts.get((pose, outcome)) else 0
 }

@@ -8,6 +8,7 @@ pub fn open_factory() -> BrowserTab {
   tab.resize(1000, 660)
   tab.set_gpu_drawing(false)
   tab.visit("/")
+  wait(50ms)
   tab
 }
 
@@ -39,3 +40,17 @@ pub fn hue_at(tab: BrowserTab, x: F64, y: F64) -> Hue {
   if b > r + 70 and b > g { return :blue }
   if min(r, min(g, b)) > 165 { :white } else { :other }
 }
+
+pub fn point_at(tab: BrowserTab, x: F64, y: F64) {
+  at = on_canvas(tab, x, y)
+  tab.point_at(css("canvas"), at.x, at.y)
+}
+
+pub fn drag(tab: BrowserTab, from: (F64, F64), to: (F64, F64)) {
+  point_at(tab, from.0, from.1)
+  tab.pointer_down()
+  point_at(tab, to.0, to.1)
+  tab.pointer_up()
+}
+
+pub fn card_titles(tab: BrowserTab) -> List<Text> { tab.texts(css(".gauge .title")) }

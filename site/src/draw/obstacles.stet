@@ -8,7 +8,7 @@ import ../gauges { Gauge, Outcome }
 import ../geometry { heading, vec }
 import ../track { Kind, Obstacle }
 import ./ankylosaur { Figure }
-import ./pieces { Piece, block, brass, cream, disc, iron, rod, steel }
+import ./pieces { Piece, block, brass, charcoal, cream, disc, iron, rod, scarlet, steel }
 
 table color_of_kind(kind: Kind) -> Rgb {
   :ledge => srgb(0x7cc4ff)
@@ -22,8 +22,11 @@ table color_of_outcome(outcome: Outcome) -> Rgb {
   :fell    => srgb(0xc63d2b)
 }
 
-pub fn parts(factory: Factory) -> List<Piece> {
+// `preview` is an obstacle that isn't there yet, but would be after a click.
+pub fn parts(factory: Factory, selected: Obstacle?, preview: Obstacle?) -> List<Piece> {
   var all: List<Piece> = [rod(vec(218.0, cards.top - 3.0), vec(794.0, cards.top - 3.0), 1.8, brass)]
+  if selected is some(obstacle) { all.push(halo(obstacle)) }
+  if preview is some(obstacle) { all.append(chalk_marks(obstacle, factory)) }
   for id, obstacle in factory.track.obstacles {
     gauge = factory.gauges.of(id)
     all.append(hardware(obstacle, gauge, factory) + card(obstacle, gauge, factory.time))
@@ -62,6 +65,21 @@ fn hardware(obstacle: Obstacle, gauge: Gauge, factory: Factory) -> List<Piece> {
       ]
     }
   }
+}
+
+fn halo(obstacle: Obstacle) -> Piece {
+  bounds = cards.bounds(obstacle)
+  block(bounds.center(), bounds.size() + 4.0, 5.5, scarlet, :flat)
+}
+
+fn chalk_marks(obstacle: Obstacle, factory: Factory) -> List<Piece> {
+  var marks = hardware(obstacle, Gauge(), factory)
+  if obstacle.kind == :notch {
+    gap = vec(F64(obstacle.at), deck.level_at(factory.track, F64(obstacle.at)) + 6.0)
+    marks.push(block(gap, vec(F64(obstacle.size), 14.0), 1.0, charcoal, :flat))
+  }
+
+  marks.map(mark => mark.faded(0.7))
 }
 
 // A wiper twangs when it has knocked a toy off.

@@ -5,6 +5,7 @@ import shading { Camera2d, black }
 import ../breeds { outline_of }
 import ../factory { Factory }
 import ../geometry { Rect, vec }
+import ../track { Obstacle }
 import ./ankylosaur { Figure, plastic_of }
 import ./blueprint
 import ./boxes
@@ -16,12 +17,21 @@ import ./pieces
 import ./room
 
 // `shown` is the part of the factory that the canvas shows.
-pub fn draw(canvas: HTMLCanvasElement, shown: Rect, factory: Factory) {
+pub fn draw(
+  canvas: HTMLCanvasElement,
+  shown: Rect,
+  factory: Factory,
+  selected: Obstacle?,
+  preview: Obstacle?,
+) {
   frame = Frame.new(canvas)
   pixel_size = F32(shown.size().x) / F32(frame.width)
   (outline, parcels) = (outline_of(factory.breed), boxes.parcels(factory))
   on_wall = boxes.shelves() + blueprint.sheet()
-  behind = on_wall + machine.back(factory) + inspector.parts(factory) + obstacles.parts(factory)
+  behind = on_wall
+    + machine.back(factory)
+    + inspector.parts(factory)
+    + obstacles.parts(factory, selected, preview)
   figures = [blueprint.figure(outline)] + obstacles.icons(factory) + loose_toys(factory)
   in_front =
     machine.front() + blueprint.plumb_line(outline) + parcels.flat_map(parcel => parcel.carton())

@@ -1,0 +1,105 @@
+// The player's hands: the tool that they hold, the drag that's under way, and what can be undone.
+import extra/undo
+import widgets/toasts
+import ./cutting { Drag }
+import ./game
+import ./geometry { Vec }
+import ./track { Kind, Obstacle, Track, first_site, most_drop, spacing }
+
+pub var tool = Kind.notch
+var selected_id: Int? = none
+var pointer: Vec? = none
+var history = undo.History<Track>.new()
+
+// Each move of a drag starts again from the track as it was `before`.
+data Held { drag: Drag, before: Track }
+var held: Held? = none
+
+live track = game.factory.track
+
+pub live selected: Obstacle? = if @selected_id is some(id) {
+  @track.obstacles.get(id)
+} else {
+  none
+}
+
+// The drag that's under way, or else the one that a press would begin.
+pub live drag: Drag? = match (@held, @pointer) {
+  (some(held), _) => held.drag
+  (none, some(at)) => Drag.at(at, @tool, @track)
+  (none, none) => none
+}
+
+// The obstacle that a click would fit.
+pub live preview: Obstacle? = if @held is none and @drag is some(drag) and drag.grip == :cutting {
+  drag.applied(drag.from, @track).map(after => after.obstacles[drag.id])
+} else {
+  none
+}
+
+pub fn pick_up(kind: Kind) { (@tool, @selected_id) = (kind, none) }
+
+pub fn press(at: Vec) {
+  release()
+  @pointer = at
+  @selected_id = @drag?.id
+  if @drag is some(drag) {
+    if drag.applied(at, @track) is none { return say_no_room() }
+    @held = Held { drag, before: @track }
+    point(at)
+  }
+}
+
+pub fn point(at: Vec) {
+  @pointer = at
+  if @held is some(held) and held.drag.applied(at, held.before) is some(after) { game.refit(after) }
+}
+
+pub fn release() {
+  if @held.take() is some(held) and held.before != @track { @history.record(held.before) }
+}
+
+pub fn leave() { @pointer = none }
+
+fn say_no_room() {
+  toasts.show(
+    "There's no room. Obstacles stand {spacing} mm apart, and ledges share {most_drop} mm of drop."
+  )
+}
+
+// Changes the track, as one step to undo.
+fn change(make: fn(edit Track)) {
+  release()
+  var changed = @track
+  @history.change(edit changed, make)
+  game.refit(changed)
+}
+
+// Fits the tool's obstacle in the first place that has room, for someone who has no pointer.
+pub fn add() {
+  (id, obstacle) = (@track.unused_id(), Obstacle(@tool, first_site, @tool.usual))
+  change((edit changed) => _ = changed.fit_near(id, obstacle))
+  @selected_id = id
+  if @selected is none { say_no_room() }
+}
+
+pub fn adjust(along: Int = 0, size: Int = 0) {
+  (some(id), some(was)) = (@selected_id, @selected) else return
+  change(
+    (edit changed) => _ = changed.fit_near(id, Obstacle(was.kind, was.at + along, was.size + size))
+  )
+}
+
+pub fn remove_selected() {
+  id = @selected_id else return
+  change((edit changed) => changed.remove(id))
+}
+
+pub live can_undo = @history.can_undo()
+
+pub fn undo_last() {
+  release()
+  var earlier = @track
+  @history.undo(edit earlier)
+  game.refit(earlier)
+}

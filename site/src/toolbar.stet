@@ -1,0 +1,122 @@
+// The controls under the picture, and the keys that do the same.
+import icons { Icon }
+import widgets/shortcuts { Command }
+import ./bench
+import ./game
+import ./track { Kind }
+
+pub type Action = pick_up(Kind) | add | slide(Int) | resize(Int) | remove | undo | pause | hurry
+
+pub const commands: List<Command<Action>> = [
+  Command { id: :pick_up(:ledge), label: "Cut ledges", keys: "1" },
+  Command { id: :pick_up(:notch), label: "Cut notches", keys: "2" },
+  Command { id: :pick_up(:wiper), label: "Hang wipers", keys: "3" },
+  Command { id: :add, label: "Fit one without the pointer", keys: "n" },
+  Command { id: :slide(-8), label: "Move it left", keys: "a" },
+  Command { id: :slide(8), label: "Move it right", keys: "d" },
+  Command { id: :resize(1), label: "Make it larger", keys: "w" },
+  Command { id: :resize(-1), label: "Make it smaller", keys: "s" },
+  Command { id: :remove, label: "Remove it", keys: "x" },
+  Command { id: :undo, label: "Undo", keys: "mod+z" },
+  Command { id: :pause, label: "Pause", keys: "p" },
+  Command { id: :hurry, label: "Fast forward", keys: "f" },
+]
+
+pub fn perform(chosen: Action) {
+  match chosen {
+    :pick_up(tool) => bench.pick_up(tool)
+    :add => bench.add()
+    :slide(along) => bench.adjust(along: along)
+    :resize(size) => bench.adjust(size: size)
+    :remove => bench.remove_selected()
+    :undo => bench.undo_last()
+    :pause => game.toggle_pause()
+    :hurry => game.toggle_hurry()
+  }
+}
+
+table directions(tool: Kind) -> Str {
+  :ledge => "Drag down through the track to cut a step. Some poses somersault off it."
+  :notch => "Drag along the track to cut a gap. Toys that overbalance drop through it."
+  :wiper => "Press above the track to hang a blade. It sweeps off any toy that touches it."
+}
+
+// The track's profile where it has this obstacle, as an SVG path.
+table profile(kind: Kind) -> Literal {
+  :ledge => "M2 7h10v11h10"
+  :notch => "M2 10h6v5 M16 15v-5h6"
+  :wiper => "M2 20h20 M12 3v10 M8 3h8"
+}
+
+pub view Toolbar() {
+  <footer>
+    <div class="segmented" role="group" aria-label="Tool">
+      for kind in Kind.all {
+        <button aria-pressed={bench.tool == kind} on.click={bench.pick_up(kind)}>
+          <svg class="profile kind-{kind.name}" viewBox="0 0 24 24" aria-hidden="true">
+            <path d={profile(kind)}/>
+          </svg>
+          {kind.title}
+        </button>
+      }
+    </div>
+    <Adjuster/>
+    <div class="row end">
+      <button
+        class="ghost icon"
+        aria-label="Undo"
+        data-tip="Undo"
+        disabled={not bench.can_undo}
+        on.click={bench.undo_last()}
+      >
+        <Icon name={icons.undo_2}/>
+      </button>
+      <button
+        class="ghost icon"
+        aria-label="Pause"
+        data-tip="Pause"
+        aria-pressed={game.is_paused}
+        on.click={game.toggle_pause()}
+      >
+        <Icon name={icons.pause}/>
+      </button>
+      <button
+        class="ghost icon"
+        aria-label="Fast forward"
+        data-tip="Fast forward"
+        aria-pressed={game.is_hurried}
+        on.click={game.toggle_hurry()}
+      >
+        <Icon name={icons.fast_forward}/>
+      </button>
+      <button data-tip="Ship what's on the shelf, and restart the clock" on.click={game.ship_now()}>
+        "New batch"
+      </button>
+    </div>
+  </footer>
+}
+
+view Adjuster() {
+  <div class="adjuster">
+    if bench.selected is some(obstacle) {
+      kind = obstacle.kind
+      <label>
+        {kind.measure}
+        <input
+          type="range"
+          min={kind.smallest}
+          max={kind.largest}
+          value={obstacle.size}
+          on.input={bench.adjust(size: value - (bench.selected?.size else value))}
+          key={kind}
+        />
+      </label>
+      <output>"{obstacle.size} mm"</output>
+      <button class="ghost" on.click={bench.remove_selected()}>
+        <Icon name={icons.trash_2}/>"Remove"
+      </button>
+    } else {
+      <p>{directions(bench.tool)}</p>
+    }
+  </div>
+}
