@@ -12,6 +12,7 @@ h1 span { display: inline-block; color: #ffc531; rotate: -10deg; }
 .figures { display: flex; align-items: baseline; gap: 0.5rem; color: #9db2bd; white-space: nowrap; }
 .figures p, .adjuster p { margin: 0; }
 .figures b { display: inline-block; min-width: 1ch; font-size: 1.2rem; font-variant-numeric: tabular-nums; color: #f7ecd2; }
+.stars { color: #ffc531; }
 .census { margin-left: auto; }
 .score b { min-width: 2ch; text-align: right; }
 .score p:first-child b { color: #7fe08f; }
@@ -44,3 +45,5 @@ footer .icon[aria-pressed="true"] { color: #101c23; background: #ffc531; }
 .lettering .readout { fill: #ffe2a0; font-size: 7px; }
 .lettering .chalk { fill: #e3f1ff; font-size: 9.5px; }
 .lettering .chalk.small { font-size: 7.5px; font-weight: 500; }
+.lettering .cue { fill: #1b222b; }
+.lettering .cue path { fill: #ff9ecb; stroke: #ff9ecb; stroke-width: 4; stroke-linejoin: round; }

@@ -2,10 +2,12 @@
 import widgets/shortcuts
 import widgets/toasts
 import widgets/tooltips
-import ./scoreboard { Scoreboard }
+import ./help { Help }
+import ./scoreboard { BreedPicker, Scoreboard }
 import ./stage { Stage }
 import ./toolbar { Toolbar, commands, perform }
 
+var shows_help = false
 var keys = shortcuts.Listener()
 
 view Page() {
@@ -15,10 +17,13 @@ view Page() {
   >
     <header>
       <h1>"Right Side " <span>"Up"</span></h1>
+      <button class="ghost help" on.click={@shows_help = true}>"Help"</button>
+      <BreedPicker/>
       <Scoreboard/>
     </header>
     <Stage/>
     <Toolbar/>
+    if @shows_help { <Help on.close={@shows_help = false}/> }
     <toasts.ToastList/>
     <tooltips.Tooltips/>
   </main>

@@ -1,4 +1,4 @@
-import test_tabs { css, open_tab, wait }
+import test_tabs { becomes_true, css, open_tab, wait }
 import ./looking { card_titles, drag, hue_at, open_factory, point_at, redraw }
 
 with test_tabs
@@ -71,7 +71,7 @@ test "the pointer shows where a click would cut" {
   tab.click("Ledge")
   point_at(tab, 620.0, 300.0)
   redraw(tab)
-  expect hue_at(tab, 620.0, 269.0) == :blue and card_titles(tab) == ["Wiper 22 mm"]
+  expect hue_at(tab, 620.0, 268.0) == :blue and card_titles(tab) == ["Wiper 22 mm"]
 }
 
 test "an obstacle can be fitted by keys, resized, removed and brought back" {
@@ -96,14 +96,38 @@ test "the scoreboard adds up, and its clock can be stopped or hurried" {
   tab.click("Pause")
   wait(2s)
   expect tab.texts(css(".figures p"))
-    == ["16 hopper", "4 track", "0 boxed", "20 toys", "0 of 12 correct", "12 s"]
+    == ["16 hopper", "4 track", "0 boxed", "20 toys", "0 of 12 correct", "12 s, par 85"]
   tab.click("Pause")
   tab.click("Fast forward")
   wait(2s)
   expect tab.texts(css(".figures p"))
-    == ["14 hopper", "3 track", "3 boxed", "20 toys", "2 of 12 correct", "20 s"]
+    == ["14 hopper", "3 track", "3 boxed", "20 toys", "2 of 12 correct", "20 s, par 85"]
   expect tab.texts(css(".readout")) == ["3° correct"]
   tab.click("New batch")
   wait(550ms)
-  expect tab.texts(css(".score p")) == ["0 of 12 correct", "0 s"]
+  expect tab.texts(css(".score p")) == ["0 of 12 correct", "0 s, par 85"]
+}
+
+test "a full shelf of another breed earns stars, which outlast a reload" {
+  set_time_limit(3m)
+  tab = open_factory()
+  tab.set_frame_rate(4)
+  for button in [
+    "Dumpling ☆☆☆",
+    "Help",
+    "Ask the foreman",
+    "Fit the foreman's track",
+    "Fast forward",
+  ] {
+    tab.click(button)
+  }
+
+  expect card_titles(tab) == ["Ledge 31 mm", "Wiper 27 mm"]
+  expect becomes_true(25s, () => tab.count(css(".toast")) == 1)
+  expect tab.has_text(css(".toast"), "★★☆ 12 of 12 correct")
+
+  tab.click("Clubtail ☆☆☆")
+  expect card_titles(tab) == ["Wiper 22 mm"] and tab.is_visible("Click here to cut a notch.")
+  tab.reload()
+  expect tab.texts(css(".stars")) == ["☆☆☆", "★★☆", "☆☆☆"]
 }

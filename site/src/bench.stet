@@ -5,6 +5,7 @@ import ./cutting { Drag }
 import ./game
 import ./geometry { Vec }
 import ./track { Kind, Obstacle, Track, first_site, most_drop, spacing }
+import ./breeds { Breed }
 
 pub var tool = Kind.notch
 var selected_id: Int? = none
@@ -102,4 +103,16 @@ pub fn undo_last() {
   var earlier = @track
   @history.undo(edit earlier)
   game.refit(earlier)
+}
+
+pub fn fit_answer() {
+  @selected_id = none
+  change((edit changed) => changed = game.order.answer)
+}
+
+pub fn choose(breed: Breed) {
+  if breed == game.breed { return }
+  (@held, @selected_id) = (none, none)
+  @history.clear()
+  game.switch_to(breed)
 }

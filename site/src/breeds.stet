@@ -55,12 +55,12 @@ const dumpling = Outline {
 
 // It's so heavy in front that it trips on a step that it could back down safely.
 const bighead = Outline {
-  belly: part(vec(-13.9, -0.5), vec(1.0, -0.5), 6.0),
-  shell: part(vec(-9.0, -4.7), vec(-5.7, -4.7), 8.0),
-  head: part(vec(5.1, -0.0), vec(11.1, 0.6), 5.6),
-  tail: part(vec(-16.9, -0.5), vec(-23.8, -4.4), 2.2),
-  club: part(vec(-24.8, -4.4), vec(-22.8, -4.4), 2.9),
-  front_leg: part(vec(6.4, 1.2), vec(5.4, 5.2), 3.0),
-  hind_leg: part(vec(-16.6, 1.2), vec(-18.3, 5.2), 3.0),
-  gyration: 8.5,
+  belly: part(vec(-12.6, 0.1), vec(-2.4, 0.1), 6.0),
+  shell: part(vec(-12.9, -4.9), vec(-9.7, -4.9), 8.0),
+  head: part(vec(3.8, 0.6), vec(9.8, 1.2), 5.6),
+  tail: part(vec(-15.6, 0.1), vec(-24.1, 5.2), 2.2),
+  club: part(vec(-25.1, 5.2), vec(-23.1, 5.2), 3.2),
+  front_leg: part(vec(4.6, 2.0), vec(4.9, 6.0), 3.0),
+  hind_leg: part(vec(-16.6, 2.0), vec(-19.0, 6.0), 3.0),
+  gyration: 7.5,
 }

@@ -131,6 +131,7 @@ fn Factory.watch_on_track(edit self, id: ToyId) {
   if @toys[id].mishap(outline_of(@breed), @track, @time) is some(mishap) {
     @throw_off(id, mishap)
   } else if exit <= @toys[id].body.at.x < exit + exit_width {
+    @gauges.note_past(id, @toys[id].body, @time)
     @pack(id)
   }
 }

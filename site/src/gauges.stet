@@ -4,7 +4,7 @@ import ./ledger { ToyId }
 import ./track { Track, spacing }
 
 // A toy's pose is noted this far before an obstacle, just before its nose could touch it. It's
-// noted again where the next obstacle's count could begin.
+// noted again where the next obstacle's count could begin, or later if it hasn't yet landed.
 const approach = 38.0
 const runout = F64(spacing) - approach
 
@@ -36,17 +36,31 @@ pub fn Gauges.of(self, obstacle: Int) -> Gauge { @by_obstacle.get(obstacle) else
 
 // Call this at every step, for each toy on the track.
 pub fn Gauges.follow(edit self, toy: ToyId, body: Body, track: Track, time: F64) {
+  next = approached_by(body, track)
   if @visits.get(toy) is some(visit) {
     if body.at.x < F64(track.obstacles[visit.obstacle].at) + runout { return }
-    @end_visit(toy, if body.pose() == visit.pose { :passed } else { :flipped }, time)
+    if is_tumbling(body) and next is none { return }
+    @note_past(toy, body, time)
   }
 
-  // A toy that's already well inside, as when an obstacle is put down on it, isn't a fair trial.
+  if next is some(obstacle) { @visits[toy] = Visit { obstacle, pose: body.pose() } }
+}
+
+// A toy that's already well inside, as when an obstacle is put down on it, isn't a fair trial.
+fn approached_by(body: Body, track: Track) -> Int? {
   for id, obstacle in track.obstacles {
-    if approach - 6.0 < F64(obstacle.at) - body.at.x <= approach {
-      @visits[toy] = Visit { obstacle: id, pose: body.pose() }
-    }
+    if approach - 6.0 < F64(obstacle.at) - body.at.x <= approach { return id }
   }
+
+  none
+}
+
+// Such a toy could still come down either way up.
+fn is_tumbling(body: Body) -> Bool { body.angle.cos().abs() < 0.7 or body.spin.abs() > 4.0 }
+
+pub fn Gauges.note_past(edit self, toy: ToyId, body: Body, time: F64) {
+  came_as = @visits.get(toy)?.pose
+  @end_visit(toy, if came_as == body.pose() { :passed } else { :flipped }, time)
 }
 
 pub fn Gauges.note_fall(edit self, toy: ToyId, time: F64) { @end_visit(toy, :fell, time) }

@@ -24,6 +24,13 @@ pub view Lettering(shown: Rect) {
     <text class="chalk small" x={blueprint.center.x} y={blueprint.center.y + 38.0}>
       "center of mass"
     </text>
+    if game.is_untouched {
+      <g class="cue">
+        <path d="M560 268l7 8h64v30h-142v-30h64z"/>
+        <text x="560" y="285">"Backward toys still get through."</text>
+        <text x="560" y="297">"Click here to cut a notch."</text>
+      </g>
+    }
     <text class="readout" x={readout.x} y={readout.y}>{@verdict}</text>
   </svg>
 }

@@ -1,10 +1,24 @@
-// The figures above the picture.
+// The choice of breed and the figures, above the picture.
+import ./bench
+import ./breeds { Breed }
 import ./game
 import ./ledger { box_count, toy_count }
+import ./orders { order_for }
+import ./records
+
+pub view BreedPicker() {
+  <div class="segmented breeds" role="group" aria-label="Breed">
+    for breed in Breed.all {
+      <button aria-pressed={game.breed == breed} on.click={bench.choose(breed)}>
+        "{order_for(breed).title} "
+        <span class="stars">{records.star_row(records.stars_of(breed))}</span>
+      </button>
+    }
+  </div>
+}
 
 pub view Scoreboard() {
   live census = game.factory.ledger.census()
-  live seconds = game.factory.batch_seconds().to_int_clamped()
 
   <div class="figures census" data-tip="Toys that are riding back count as the hopper's">
     <p><b>"{@census.in_hopper}"</b>" hopper"</p>
@@ -17,6 +31,6 @@ pub view Scoreboard() {
   </div>
   <div class="figures score">
     <p><b>"{@census.correct}"</b>" of {box_count} correct"</p>
-    <p><b>"{@seconds}"</b>" s"</p>
+    <p><b>"{game.batch_seconds}"</b>" s, par {game.order.par}"</p>
   </div>
 }
