@@ -11,10 +11,9 @@ h1 span { display: inline-block; color: #ffc531; rotate: -10deg; }
 
 .figures { display: flex; align-items: baseline; gap: 0.5rem; color: #9db2bd; white-space: nowrap; }
 .figures p, .adjuster p { margin: 0; }
-.figures b { display: inline-block; min-width: 1ch; font-size: 1.2rem; font-variant-numeric: tabular-nums; color: #f7ecd2; }
+.figures b { display: inline-block; min-width: 2ch; text-align: right; font-size: 1.2rem; font-variant-numeric: tabular-nums; color: #f7ecd2; }
 .stars { color: #ffc531; }
 .census { margin-left: auto; }
-.score b { min-width: 2ch; text-align: right; }
 .score p:first-child b { color: #7fe08f; }
 .score p:last-child b { min-width: 3ch; }
 
@@ -47,3 +46,13 @@ footer .icon[aria-pressed="true"] { color: #101c23; background: #ffc531; }
 .lettering .chalk.small { font-size: 7.5px; font-weight: 500; }
 .lettering .cue { fill: #1b222b; }
 .lettering .cue path { fill: #ff9ecb; stroke: #ff9ecb; stroke-width: 4; stroke-linejoin: round; }
+
+@media (max-width: 640px), (max-height: 480px) {
+  header, footer { gap: 0.15rem 0.6rem; padding: 0.25rem 0.5rem; font-size: 0.8rem; }
+  h1 { font-size: 1.05rem; }
+  .breeds button { padding-inline: 0.4rem; font-size: 0.8rem; }
+  .figures { gap: 0.25rem; }
+  .figures b { font-size: 0.95rem; }
+  .census { margin-left: 0; }
+  .adjuster { flex-basis: 16rem; }
+}

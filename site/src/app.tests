@@ -131,3 +131,30 @@ test "a full shelf of another breed earns stars, which outlast a reload" {
   tab.reload()
   expect tab.texts(css(".stars")) == ["☆☆☆", "★★☆", "☆☆☆"]
 }
+
+test "on a phone, a pinch zooms in without cutting, and a tap then cuts where it lands" {
+  set_time_limit(3m)
+  tab = open_factory()
+  tab.resize(400, 800)
+  wait(50ms)
+  expect not tab.overflows_horizontally(css("main"))
+
+  // The factory's middle is at (400, 216). The pinch takes a millimeter from half a pixel to one.
+  (canvas, middle) = (css("canvas"), tab.bounding_box(css("canvas")).height / 2.0)
+  tab.finger_down(canvas, 260.0, middle)
+  tab.finger_down(canvas, 140.0, middle, finger: 2)
+  tab.finger_move(canvas, 320.0, middle)
+  tab.finger_move(canvas, 80.0, middle, finger: 2)
+  tab.finger_up()
+  tab.finger_up(finger: 2)
+  expect card_titles(tab) == ["Wiper 22 mm"]
+
+  tab.finger_down(canvas, 340.0, middle + 70.0)
+  tab.finger_up()
+  redraw(tab)
+  title = tab.bounding_box(css(".title", text: "Notch 22 mm"))
+  expect (title.x + title.width / 2.0 - 340.0).abs() < 2.0
+  expect tab.color_at(canvas, 336.0, middle + 38.0).r
+    < 100
+    < tab.color_at(canvas, 315.0, middle + 38.0).r
+}

@@ -17,6 +17,7 @@ data Held { drag: Drag, before: Track }
 var held: Held? = none
 
 live track = game.factory.track
+pub live is_dragging = @held is not none
 
 pub live selected: Obstacle? = if @selected_id is some(id) {
   @track.obstacles.get(id)
@@ -58,6 +59,10 @@ pub fn point(at: Vec) {
 
 pub fn release() {
   if @held.take() is some(held) and held.before != @track { @history.record(held.before) }
+}
+
+pub fn cancel() {
+  if @held.take() is some(held) { game.refit(held.before) }
 }
 
 pub fn leave() { @pointer = none }

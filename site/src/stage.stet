@@ -2,17 +2,20 @@
 import browser
 import gpu
 import graphics
+import extra/gestures
+import extra/zoomable/buttons
 import ./bench
-import ./camera
+import ./camera { Camera, closest }
 import ./draw/scene
 import ./game
-import ./geometry { Vec, vec }
+import ./geometry { vec }
 import ./lettering { Lettering }
 
 var screen: HTMLCanvasElement? = none
 var has_gpu: Bool? = none
-var canvas_size = vec(800.0, 432.0)
-live shown = camera.shown(@canvas_size)
+var viewpoint = Camera {}
+var pointers = gestures.Pointers.new()
+live shown = @viewpoint.shown()
 
 // A browser may take its GPU away, as after a long sleep, and then have none for a while.
 task find_gpu {
@@ -36,14 +39,25 @@ task play {
     game.advance((now - last_frame) / 1000.0)
     last_frame = now
     graphics.resize_to_display(canvas)
-    @canvas_size = vec(F64(canvas.width), F64(canvas.height))
+    @viewpoint.canvas = vec(F64(canvas.client_width), F64(canvas.client_height))
     scene.draw(canvas, @shown, game.factory, bench.selected, bench.preview)
   }
 }
 
-fn in_factory(event: PointerEvent) -> Vec {
-  part = vec(event.x / max(event.width, 1.0), event.y / max(event.height, 1.0))
-  vec(@shown.left, @shown.top) + @shown.size() * part
+// A second finger means that the first was the start of a pinch, and not of a cut.
+fn press(event: PointerEvent) {
+  if event.button != 0 { return }
+  @pointers.press(event)
+  if @pointers.count() == 1 {
+    bench.press(@viewpoint.place_under(event.x, event.y))
+  } else {
+    bench.cancel()
+  }
+}
+
+fn move(event: PointerEvent) {
+  if @pointers.move(event) is some(motion) and not bench.is_dragging { @viewpoint.follow(motion) }
+  bench.point(@viewpoint.place_under(event.x, event.y))
 }
 
 live cursor: Literal = match (bench.drag?.grip, bench.drag?.obstacle.kind) {
@@ -61,13 +75,25 @@ pub view Stage() {
       aria-label="Toy ankylosaurs rattle from a hopper along a vibrating track."
       style.cursor={@cursor}
       on.mount={@screen = element}
-      on.pointerdown={if event.button == 0 { bench.press(in_factory(event)) }}
-      on.pointermove={bench.point(in_factory(event))}
-      on.pointerup={bench.release()}
-      on.pointercancel={bench.release()}
+      on.pointerdown={press(event)}
+      on.pointermove={move(event)}
+      on.pointerup={
+        @pointers.lift(event)
+        bench.release()
+      }
+      on.pointercancel={
+        @pointers.cancel(event)
+        bench.cancel()
+      }
+      on.wheel.prevent={@viewpoint.follow(gestures.wheel(event, always_zooms: true))}
       on.pointerleave={bench.leave()}
     ></canvas>
     if @has_gpu == true { <Lettering shown={@shown}/> }
+    <buttons.Buttons
+      can_zoom_in={@viewpoint.zoom.scale < closest}
+      can_zoom_out={@viewpoint.zoom.scale > 1.0}
+      on.zoom={@viewpoint.zoom_by(value)}
+    />
     if @has_gpu == false { <p>"This page needs WebGPU."</p> }
   </div>
 }
