@@ -25,7 +25,7 @@ h1 span { display: inline-block; color: #ffc531; rotate: -10deg; }
 /* Its size doesn't depend on what's in it, or the picture would jump in the middle of a drag. */
 .adjuster { display: flex; flex: 1 1 20rem; min-width: 0; align-items: center; gap: 0.75rem; height: 2.5rem; line-height: 1.2; }
 .adjuster label { display: flex; flex: 0 1 20rem; min-width: 0; align-items: center; gap: 0.75rem; }
-.adjuster input { min-width: 0; }
+.adjuster input { flex: 1; min-width: 0; }
 .adjuster output { white-space: nowrap; font-variant-numeric: tabular-nums; }
 footer .row { --gap: 0.25rem; }
 footer .icon[aria-pressed="true"] { color: #101c23; background: #ffc531; }

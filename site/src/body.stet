@@ -1,7 +1,8 @@
 // A toy as a rigid body, and the four ways that it can lie.
 import math { pi, tau }
 import ./breeds { Outline }
-import ./geometry { Capsule, Vec, heading }
+import ./contacts { Solid }
+import ./geometry { Capsule, Rect, Vec, heading }
 
 pub const gravity = 1080.0
 
@@ -47,6 +48,8 @@ pub fn Body.parts(self, outline: Outline) -> List<Capsule> {
     radius: part.radius,
   })
 }
+
+pub fn Body.bounds(self, outline: Outline) -> Rect { Solid(@parts(outline)).bounds }
 
 // The angle stays within half a turn of 0.0, so a toy that has rolled right over is level again.
 pub fn Body.coast(edit self, seconds: F64) {

@@ -5,7 +5,7 @@ import graphics { RenderPass }
 import shading { Quad, Rgb, Rgba, Vec2, clamp, direction, round, srgb, vec2, white }
 import ../body { Body }
 import ../breeds { Outline }
-import ../geometry { Capsule }
+import ../geometry { Capsule, Vec }
 import ./paint { Paint, from_line, glossy, melt, shadow_offset, stroke, taper, toward_light }
 import ./pieces { charcoal, cream }
 
@@ -20,6 +20,18 @@ pub data Figure { at: Vec2, angle: F32, mirror: F32, scale: F32, color: Rgb }
 pub fn Figure.new(body: Body, color: Rgb, scale: F64 = 1.0) -> Figure {
   mirror: F32 = if body.is_mirrored { -1 } else { 1 }
   Figure { at: body.at.to_f32(), angle: F32(body.angle), mirror, scale: F32(scale), color }
+}
+
+// A figure that has the middle of its outline at `center`, wherever its weight is.
+pub fn Figure.centered(
+  center: Vec,
+  body: Body,
+  outline: Outline,
+  color: Rgb,
+  scale: F64,
+) -> Figure {
+  at = center + (body.at - body.bounds(outline).center()) * scale
+  Figure(Body { ..body, at }, color, scale)
 }
 
 // A direction in the picture, as the standing toy would see it.

@@ -2,7 +2,6 @@
 import shading { srgb, white }
 import ../body { Body }
 import ../breeds { Outline }
-import ../contacts { Solid }
 import ../geometry { Vec, vec }
 import ./ankylosaur { Figure }
 import ./pieces { Piece, block, brass, charcoal, disc, rod, scarlet }
@@ -10,10 +9,6 @@ import ./pieces { Piece, block, brass, charcoal, disc, rod, scarlet }
 pub const center = Vec { x: 287.0, y: 58.0 }
 const size = Vec { x: 110.0, y: 96.0 }
 const scale = 1.55
-
-fn center_of_mass(outline: Outline) -> Vec {
-  center - Solid(Body { at: Vec.zero() }.parts(outline)).bounds.center() * scale
-}
 
 pub fn sheet() -> List<Piece> {
   var parts: List<Piece> = [block(center, size, 1.5, srgb(0x1f5596), :paper)]
@@ -27,12 +22,12 @@ pub fn sheet() -> List<Piece> {
 }
 
 pub fn figure(outline: Outline) -> Figure {
-  Figure(Body { at: center_of_mass(outline) }, srgb(0xa9d4ff), scale)
+  Figure.centered(center, Body { at: center }, outline, srgb(0xa9d4ff), scale)
 }
 
 // A pin through the center of mass, with a plumb line that hangs from it.
 pub fn plumb_line(outline: Outline) -> List<Piece> {
-  pin = center_of_mass(outline)
+  pin = figure(outline).at.to_f64()
   bob = vec(pin.x, center.y + 28.0)
   [
     rod(pin, bob, 0.6, scarlet, :flat),

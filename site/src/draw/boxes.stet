@@ -1,9 +1,7 @@
 // The boxes, each of which shows its toy at the very angle that it left the track.
 import math { tau }
 import shading { random }
-import ../body { Body }
 import ../breeds { outline_of }
-import ../contacts { Solid }
 import ../factory { Factory }
 import ../geometry { Vec, ease, heading, vec }
 import ../ledger { box_count }
@@ -31,20 +29,20 @@ fn Parcel.new(factory: Factory, turn: Int) -> Parcel {
   body = factory.toys[boxed.toy].body
   age = factory.time - factory.toys[boxed.toy].arrived
   shipped_for = factory.time - (factory.ships_at else factory.time)
-  bounds = Solid(body.parts(outline_of(factory.breed))).bounds
+  outline = outline_of(factory.breed)
+  bounds = body.bounds(outline)
   at = shelf.in_flight(bounds.center(), turn, age) - vec(0.0, shelf.lift(turn, shipped_for))
 
   // A toy on its nose is too tall for the box, so it's drawn smaller. Both dwindle as they leave.
   nearness = 1.0 - 0.99 * ease((shipped_for - shipping_seconds + 0.5) * 2.0)
   toy_scale = min(0.95, 34.0 / bounds.size().y) * nearness
-  centered = Body { ..body, at: at + (body.at - bounds.center()) * toy_scale }
   Parcel {
     at,
     age,
     scale: (0.3 + 0.7 * ease(age / wrapping_seconds)) * nearness,
     balloon: ease(3.0 * if age < landing_seconds { age } else { shipped_for }) * nearness,
     is_correct: boxed.is_correct(),
-    toy: Figure(centered, plastic_of(boxed.toy), toy_scale),
+    toy: Figure.centered(at, body, outline, plastic_of(boxed.toy), toy_scale),
   }
 }
 
@@ -79,7 +77,7 @@ pub fn Parcel.carton(self) -> List<Piece> {
 }
 
 // A tick or a cross in a circle, so that color isn't the only sign of a verdict.
-pub fn mark(at: Vec, radius: F64, is_tick: Bool) -> List<Piece> {
+fn mark(at: Vec, radius: F64, is_tick: Bool) -> List<Piece> {
   strokes = if is_tick {
     [(vec(-0.45, 0.05), vec(-0.12, 0.38)), (vec(-0.12, 0.38), vec(0.45, -0.32))]
   } else {

@@ -126,7 +126,7 @@ fn hopper_frame() -> List<Piece> {
   )
 
   // New toys come down this duct, which is tall enough to leave the top of any window.
-  parts.push(block(vec(hopper.duct, -1000.0), vec(76.0, 2010.0), 12.0, iron))
+  parts.push(block(vec(hopper.duct, -1000.0), vec(76.0, 2016.0), 12.0, steel * 0.4))
   parts.push(block(vec(hopper.duct, 4.0), vec(84.0, 10.0), 3.0, brass, :stripes))
   parts
 }

@@ -1,6 +1,7 @@
 // The obstacles' own hardware, and the cards that hang over them.
 import shading { Rgb, srgb }
 import ../body { Body, Pose }
+import ../breeds { outline_of }
 import ../cards
 import ../deck
 import ../factory { Factory }
@@ -39,7 +40,8 @@ pub fn parts(factory: Factory, selected: Obstacle?, preview: Obstacle?) -> List<
 pub fn icons(factory: Factory) -> List<Figure> {
   factory.track.in_order().flat_map(obstacle => Pose.all.map(pose => {
     at = vec(cards.bounds(obstacle).left + 19.0, cards.row_of(pose))
-    Figure(Body.posed(pose, at), srgb(if pose == :marching { 0x6fcf4a } else { 0x97a6b8 }), 0.5)
+    color = srgb(if pose == :marching { 0x6fcf4a } else { 0xa9b8ca })
+    Figure.centered(at, Body.posed(pose, at), outline_of(factory.breed), color, 0.53)
   }))
 }
 
@@ -47,7 +49,7 @@ fn hardware(obstacle: Obstacle, gauge: Gauge, factory: Factory) -> List<Piece> {
   (x, size, color) = (F64(obstacle.at), F64(obstacle.size), color_of_kind(obstacle.kind))
   site = vec(x, deck.level_at(factory.track, x) + deck.radius)
   shaken = site + deck.shake(factory.time)
-  plumb_line = rod(vec(x, cards.top), site - vec(0.0, 6.0), 0.4, color, :flat).faded(0.5)
+  plumb_line = rod(vec(x, cards.top + 4.0), site - vec(0.0, 6.0), 0.4, color, :flat).faded(0.5)
   match obstacle.kind {
     :ledge => [plumb_line, rod(shaken, shaken + vec(0.0, size), deck.radius + 0.4, color)]
     :notch => {

@@ -27,23 +27,22 @@ pub fn draw(
   frame = Frame.new(canvas)
   pixel_size = F32(shown.size().x) / F32(frame.width)
   (outline, parcels) = (outline_of(factory.breed), boxes.parcels(factory))
-  on_wall = boxes.shelves() + blueprint.sheet()
-  behind = on_wall
-    + machine.back(factory)
-    + inspector.parts(factory)
-    + obstacles.parts(factory, selected, preview)
+  cartons = parcels.flat_map(parcel => parcel.carton())
+  behind = boxes.shelves() + blueprint.sheet() + machine.back(factory) + cartons
+
+  // These are in front of the floating boxes, as the words that the page writes on them are.
+  instruments = inspector.parts(factory) + obstacles.parts(factory, selected, preview)
   figures = [blueprint.figure(outline)] + obstacles.icons(factory) + loose_toys(factory)
-  in_front =
-    machine.front() + blueprint.plumb_line(outline) + parcels.flat_map(parcel => parcel.carton())
   top_left = vec(shown.left, shown.top).to_f32()
   frame.render_to_screen(black, (edit pass) => {
     pass.camera = Camera2d { top_left, size: shown.size().to_f32() }
     room.draw(edit pass, factory.time, pixel_size)
     pieces.draw(edit pass, behind, pixel_size)
+    ankylosaur.draw(edit pass, parcels.map(parcel => parcel.toy), outline, pixel_size)
+    pieces.draw(edit pass, instruments, pixel_size)
     ankylosaur.draw(edit pass, figures, outline, pixel_size)
     glassware.draw(edit pass, factory.time, pixel_size)
-    pieces.draw(edit pass, in_front, pixel_size)
-    ankylosaur.draw(edit pass, parcels.map(parcel => parcel.toy), outline, pixel_size)
+    pieces.draw(edit pass, machine.front() + blueprint.plumb_line(outline), pixel_size)
   })
 }
 
