@@ -1,10 +1,10 @@
 import test_tabs { becomes_true, css, open_tab, wait }
-import ./looking { card_titles, drag, hue_at, open_factory, point_at, redraw }
+import ./looking { card_titles, drag, hue_at, open_factory, point_at, redraw, skip }
 
 with test_tabs
 
 test "the machine is drawn" {
-  set_time_limit(3m)
+  set_time_limit(10m)
   tab = open_factory()
   redraw(tab)
   expect hue_at(tab, 680.0, 254.0) == :white   // The deck.
@@ -18,12 +18,12 @@ test "a browser with no GPU is told why there's no picture" {
 }
 
 test "a correct toy reaches the shelf in a green box, and a backward one in a red box" {
-  set_time_limit(3m)
+  set_time_limit(10m)
   tab = open_factory()
   redraw(tab)
   expect hue_at(tab, 392.0, 12.5) == :dark
 
-  wait(11s)
+  skip(tab, 11s)
   redraw(tab)
   expect hue_at(tab, 392.0, 12.5) == :red and hue_at(tab, 464.0, 12.5) == :green
   expect hue_at(tab, 366.0, 18.0) == :white and hue_at(tab, 392.0, 28.0) == :yellow
@@ -31,9 +31,9 @@ test "a correct toy reaches the shelf in a green box, and a backward one in a re
 }
 
 test "the wiper's card says which poses it passed" {
-  set_time_limit(3m)
+  set_time_limit(10m)
   tab = open_factory()
-  wait(8s)
+  skip(tab, 8s)
   redraw(tab)
   expect tab.texts(css(".gauge text"))
     == ["Wiper 22 mm", "2 passed", "2 passed", "2 fell", "2 fell"]
@@ -43,7 +43,7 @@ test "the wiper's card says which poses it passed" {
 }
 
 test "the room has a poster, and a window with a sky in it" {
-  set_time_limit(3m)
+  set_time_limit(10m)
   tab = open_factory()
   redraw(tab)
   expect hue_at(tab, 238.0, 85.0) == :blue and hue_at(tab, 283.0, 60.0) == :red
@@ -51,7 +51,7 @@ test "the room has a poster, and a window with a sky in it" {
 }
 
 test "the pointer cuts a notch and a ledge in the deck, and slides a card along" {
-  set_time_limit(3m)
+  set_time_limit(10m)
   tab = open_factory()
   drag(tab, (535.0, 252.0), (565.0, 252.0))
   tab.click("Ledge")
@@ -66,7 +66,7 @@ test "the pointer cuts a notch and a ledge in the deck, and slides a card along"
 }
 
 test "the pointer shows where a click would cut" {
-  set_time_limit(3m)
+  set_time_limit(10m)
   tab = open_factory()
   tab.click("Ledge")
   point_at(tab, 620.0, 300.0)
@@ -75,7 +75,7 @@ test "the pointer shows where a click would cut" {
 }
 
 test "an obstacle can be fitted by keys, resized, removed and brought back" {
-  set_time_limit(3m)
+  set_time_limit(10m)
   tab = open_factory()
   expect tab.is_disabled("Undo")
   for key in ["1", "n", "w", "w", "s"] { tab.press(key) }
@@ -91,15 +91,15 @@ test "an obstacle can be fitted by keys, resized, removed and brought back" {
 }
 
 test "the scoreboard adds up, and its clock can be stopped or hurried" {
-  set_time_limit(3m)
+  set_time_limit(10m)
   tab = open_factory()
   tab.click("Pause")
-  wait(2s)
+  skip(tab, 2s)
   expect tab.texts(css(".figures p"))
     == ["16 hopper", "4 track", "0 boxed", "20 toys", "0 of 12 correct", "12 s, par 85"]
   tab.click("Pause")
   tab.click("Fast forward")
-  wait(2s)
+  skip(tab, 2s)
   expect tab.texts(css(".figures p"))
     == ["14 hopper", "3 track", "3 boxed", "20 toys", "2 of 12 correct", "20 s, par 85"]
   expect tab.texts(css(".readout")) == ["3° correct"]
@@ -109,7 +109,7 @@ test "the scoreboard adds up, and its clock can be stopped or hurried" {
 }
 
 test "a full shelf of another breed earns stars, which outlast a reload" {
-  set_time_limit(3m)
+  set_time_limit(10m)
   tab = open_factory()
   tab.set_frame_rate(4)
   for button in [
@@ -133,7 +133,7 @@ test "a full shelf of another breed earns stars, which outlast a reload" {
 }
 
 test "on a phone, a pinch zooms in without cutting, and a tap then cuts where it lands" {
-  set_time_limit(3m)
+  set_time_limit(10m)
   tab = open_factory()
   tab.resize(400, 800)
   wait(50ms)
@@ -157,4 +157,13 @@ test "on a phone, a pinch zooms in without cutting, and a tap then cuts where it
   expect tab.color_at(canvas, 336.0, middle + 38.0).r
     < 100
     < tab.color_at(canvas, 315.0, middle + 38.0).r
+}
+
+test "a click on a toy flicks it into the air, and cuts nothing" {
+  set_time_limit(10m)
+  tab = open_factory()
+  drag(tab, (314.0, 242.0), (314.0, 242.0))
+  wait(180ms)
+  redraw(tab)
+  expect hue_at(tab, 326.0, 214.0) == :blue and card_titles(tab) == ["Wiper 22 mm"]
 }

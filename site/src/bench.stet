@@ -4,6 +4,7 @@ import widgets/toasts
 import ./cutting { Drag }
 import ./game
 import ./geometry { Vec }
+import ./ledger { ToyId }
 import ./track { Kind, Obstacle, Track, first_site, most_drop, spacing }
 import ./breeds { Breed }
 
@@ -25,11 +26,17 @@ pub live selected: Obstacle? = if @selected_id is some(id) {
   none
 }
 
+pub live pointed_toy: ToyId? = if @pointer is some(at) {
+  game.factory.loose_toy_at(at)
+} else {
+  none
+}
+
 // The drag that's under way, or else the one that a press would begin.
 pub live drag: Drag? = match (@held, @pointer) {
   (some(held), _) => held.drag
-  (none, some(at)) => Drag.at(at, @tool, @track)
-  (none, none) => none
+  (none, some(at)) if @pointed_toy is none => Drag.at(at, @tool, @track)
+  else => none
 }
 
 // The obstacle that a click would fit.
@@ -44,6 +51,7 @@ pub fn pick_up(kind: Kind) { (@tool, @selected_id) = (kind, none) }
 pub fn press(at: Vec) {
   release()
   @pointer = at
+  if @pointed_toy is some(toy) { return game.flick(toy) }
   @selected_id = @drag?.id
   if @drag is some(drag) {
     if drag.applied(at, @track) is none { return say_no_room() }

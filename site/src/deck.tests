@@ -24,9 +24,7 @@ test "it's the shaking that moves a toy forward" {
   expect travel(breed, pose, false).abs() < 10.0
 }
 
-fn is_solid(track: Track, x: F64, y: F64) -> Bool {
-  rails(track).any(rail => (rail.nearest(vec(x, y)) - vec(x, y)).length() <= rail.radius)
-}
+fn is_solid(track: Track, x: F64, y: F64) -> Bool { rails(track).any(rail => rail.has(vec(x, y))) }
 
 test "a ledge lowers everything after it, and a notch is as wide as it says" {
   wiper = Obstacle(:wiper, 600, 22)

@@ -3,7 +3,7 @@ import random { Rng }
 import ./breeds { Breed, outline_of }
 import ./deck
 import ./gauges { Gauges }
-import ./geometry { vec }
+import ./geometry { Vec, vec }
 import ./hopper { Dealer }
 import ./ledger { Boxed, Ledger, Place, ToyId, toy_count }
 import ./physics { Surface }
@@ -54,6 +54,18 @@ pub fn Factory.refit(edit self, take track: Track) {
   }
 
   @track = track
+}
+
+// The toy at this point, unless it's boxed or the machine has hold of it.
+pub fn Factory.loose_toy_at(self, point: Vec) -> ToyId? {
+  loose = [Place.track, :belt, :pile].flat_map(place => @ledger.toys_in(place))
+  loose.first_where(id => @toys[id].body.parts(outline_of(@breed)).any(part => part.has(point)))
+}
+
+// Tosses a toy in the air, with about enough spin to turn it over.
+pub fn Factory.flick(edit self, id: ToyId) {
+  @toys[id].body.velocity = vec(40.0, -250.0)
+  @toys[id].body.spin = 6.0 + @rng.float() * 3.0
 }
 
 pub fn Factory.run_for(edit self, seconds: F64) {

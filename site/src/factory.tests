@@ -77,9 +77,11 @@ test "taking a ledge out lifts the toys after it, and clears only its own gauge"
   expect factory.gauges.of(0).latest is not none and factory.gauges.of(1).latest is none
 }
 
-// Whether a toy is in the part of the picture where the ledger says that it is.
-fn is_where_it_belongs(factory: Factory, id: ToyId) -> Bool {
-  (at, seconds) = (factory.toys[id].body.at, factory.time - factory.toys[id].arrived)
+// Whether a toy is in the part of the picture where the ledger says that it is, and hasn't been
+// there too long. A flick can hold a toy back, so that's counted from its last one.
+fn is_where_it_belongs(factory: Factory, id: ToyId, flicked_at: F64) -> Bool {
+  at = factory.toys[id].body.at
+  seconds = factory.time - max(factory.toys[id].arrived, flicked_at)
   match factory.ledger.places[id] {
     :pile => 52.0 < at.x < 216.0 and at.y < 180.0
     :feeder => 52.0 < at.x < 216.0 and at.y < 219.0 and seconds < 1.1
@@ -91,16 +93,16 @@ fn is_where_it_belongs(factory: Factory, id: ToyId) -> Bool {
 }
 
 type Slot = Int where 0 <= it < 5
-data Refit { id: Slot, kind: Kind, place: u8, size: u8 }
+data Refit { id: Slot, kind: Kind, place: u8, size: u8, flicked: ToyId }
 type Refits = List<Refit> where it.size <= 8
 
-test "however the track is cut while it runs, no toy strays or gets stuck" (
+test "however the track is cut and the toys are flicked, no toy strays or gets stuck" (
   breed: Breed,
   refits: Refits,
   seed: u8,
 ) {
   set_time_limit(5m)
-  var factory = Factory(breed, Track([]), seed)
+  var factory = Factory(breed, Track([]), seed), flicked_at = List.filled(toy_count, 0.0)
   factory.run_for(8.0)
   for refit in refits {
     var track = factory.track
@@ -109,9 +111,27 @@ test "however the track is cut while it runs, no toy strays or gets stuck" (
       Obstacle(refit.kind, 260 + Int(refit.place) * 37 % 410, refit.size % 50),
     )
     factory.refit(track)
-    for _ in 0..20 {
+    for tick in 0..20 {
+      if tick < 6 and factory.loose_toy_at(factory.toys[refit.flicked].body.at) is some(toy) {
+        factory.flick(toy)
+        flicked_at[toy] = factory.time
+      }
+
       factory.run_for(0.2)
-      for id in 0..toy_count { expect is_where_it_belongs(factory, id) }
+      for id in 0..toy_count { expect is_where_it_belongs(factory, id, flicked_at[id]) }
     }
   }
+}
+
+test "a flick turns a toy over" {
+  var factory = Factory(:clubtail, Track([]), 1)
+  while not factory.ledger.places.has(:track) { factory.step() }
+  factory.run_for(1.0)
+  id = factory.ledger.toys_in(:track)[0]
+  before = factory.toys[id].body
+  expect factory.loose_toy_at(before.at) == id
+  expect factory.loose_toy_at(before.at - vec(0.0, 25.0)) is none
+  factory.flick(id)
+  factory.run_for(1.5)
+  expect factory.ledger.places[id] == :track and factory.toys[id].body.pose() != before.pose()
 }

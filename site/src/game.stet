@@ -2,7 +2,7 @@
 import widgets/toasts
 import ./breeds { Breed }
 import ./factory { Factory, step_seconds }
-import ./ledger { box_count }
+import ./ledger { ToyId, box_count }
 import ./orders { order_for, stars_for }
 import ./records
 import ./track { Obstacle, Track }
@@ -64,3 +64,4 @@ pub fn toggle_pause() { @is_paused = not @is_paused }
 pub fn toggle_hurry() { @is_hurried = not @is_hurried }
 pub fn refit(take track: Track) { @factory.refit(track) }
 pub fn ship_now() { @factory.ship_now() }
+pub fn flick(toy: ToyId) { @factory.flick(toy) }

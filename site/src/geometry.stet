@@ -37,6 +37,8 @@ pub fn Capsule.nearest(self, point: Vec) -> Vec {
   @from + span * along.clamp(0.0, 1.0)
 }
 
+pub fn Capsule.has(self, point: Vec) -> Bool { (point - @nearest(point)).length() <= @radius }
+
 pub fn Capsule.moved(self, by: Vec) -> Capsule {
   Capsule { from: @from + by, to: @to + by, radius: @radius }
 }

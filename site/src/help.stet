@@ -14,7 +14,7 @@ pub view Help(on.close) {
       <p>
         "A toy is correct if it crosses the beam head first, within {tolerance_degrees.to_fixed(0)}° of level. "
         "Fit obstacles that get rid of the other three poses, or turn them over. "
-        "Drag an obstacle to resize it, and its card to move it."
+        "Drag an obstacle to resize it, and its card to move it. Click a toy to flick it over."
       </p>
       <p>
         "★ {pass_mark} correct"

@@ -54,3 +54,11 @@ pub fn drag(tab: BrowserTab, from: (F64, F64), to: (F64, F64)) {
 }
 
 pub fn card_titles(tab: BrowserTab) -> List<Text> { tab.texts(css(".gauge .title")) }
+
+// Lets time pass in few frames. The factory takes just the same steps.
+pub fn skip(tab: BrowserTab, time: Duration) {
+  tab.set_frame_rate(5)
+  wait(time - 200ms)
+  tab.set_frame_rate(60)
+  wait(200ms)
+}

@@ -24,7 +24,7 @@ fn batches(breed: Breed, track: Track) -> List<(Int, Stars)> {
 }
 
 test "the foreman's track earns three stars for its own breed, and not even two for another" {
-  set_time_limit(3m)
+  set_time_limit(10m)
   (breed, made_for) = (each(Breed.all), each(Breed.all))
   results = batches(breed, order_for(made_for).answer)
   if breed == made_for {

@@ -61,7 +61,7 @@ fn move(event: PointerEvent) {
 }
 
 live cursor: Literal = match (bench.drag?.grip, bench.drag?.obstacle.kind) {
-  (none, _) => "default"
+  (none, _) => if bench.pointed_toy is none { "default" } else { "pointer" }
   (some(:cutting), _) => "crosshair"
   (some(:sliding), _) => "grab"
   (some(:sizing), some(:notch)) => "ew-resize"
