@@ -13,7 +13,7 @@ h1 span { display: inline-block; color: #ffc531; rotate: -10deg; }
 .figures p, .adjuster p { margin: 0; }
 .figures b { display: inline-block; min-width: 2ch; text-align: right; font-size: 1.2rem; font-variant-numeric: tabular-nums; color: #f7ecd2; }
 .stars { color: #ffc531; }
-.census { margin-left: auto; }
+.scoreboard { display: flex; flex-wrap: wrap; column-gap: 1.5rem; margin-left: auto; }
 .score p:first-child b { color: #7fe08f; }
 .score p:last-child b { min-width: 3ch; }
 
@@ -53,6 +53,6 @@ footer .icon[aria-pressed="true"] { color: #101c23; background: #ffc531; }
   .breeds button { padding-inline: 0.4rem; font-size: 0.8rem; }
   .figures { gap: 0.25rem; }
   .figures b { font-size: 0.95rem; }
-  .census { margin-left: 0; }
+  .scoreboard { column-gap: 0.6rem; margin-left: 0; }
   .adjuster { flex-basis: 16rem; }
 }

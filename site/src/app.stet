@@ -17,9 +17,9 @@ view Page() {
   >
     <header>
       <h1>"Right Side " <span>"Up"</span></h1>
-      <button class="ghost help" on.click={@shows_help = true}>"Help"</button>
+      <button class="ghost" on.click={@shows_help = true}>"Help"</button>
       <BreedPicker/>
-      <Scoreboard/>
+      <div class="scoreboard"><Scoreboard/></div>
     </header>
     <Stage/>
     <Toolbar/>

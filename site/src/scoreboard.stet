@@ -20,7 +20,7 @@ pub view BreedPicker() {
 pub view Scoreboard() {
   live census = game.factory.ledger.census()
 
-  <div class="figures census" data-tip="Toys that are riding back count as the hopper's">
+  <div class="figures" data-tip="Toys that are riding back count as the hopper's">
     <p><b>"{@census.in_hopper}"</b>" hopper"</p>
     "+"
     <p><b>"{@census.on_track}"</b>" track"</p>
