@@ -15,8 +15,8 @@ pub fn slot(turn: Int) -> Vec {
 
 // Where a box is, `seconds` after it was filled at `start`. It rises before it drifts across.
 pub fn in_flight(start: Vec, turn: Int, seconds: F64) -> Vec {
-  part = (seconds - wrapping_seconds) / (landing_seconds - wrapping_seconds)
-  start + (slot(turn) - start) * vec(ease(part * 1.4 - 0.4), ease(part * 1.6))
+  part = seconds / landing_seconds
+  start + (slot(turn) - start) * vec(ease(part * 1.3 - 0.3), ease(part * 1.8 - 0.05))
 }
 
 // How far a box has risen from the shelf, `seconds` after its batch was shipped.
