@@ -167,3 +167,26 @@ test "a click on a toy flicks it into the air, and cuts nothing" {
   redraw(tab)
   expect hue_at(tab, 326.0, 214.0) == :blue and card_titles(tab) == ["Wiper 22 mm"]
 }
+
+test "toys are seen all the way round, and a balloon lifts each box past the dial" {
+  set_time_limit(10m)
+  tab = open_factory()
+  skip(tab, 7s)
+  redraw(tab)
+  expect hue_at(tab, 112.0, 143.0) == :blue  // A toy in the hopper.
+  expect hue_at(tab, 142.0, 215.0) == :green  // One on the wheel.
+  expect hue_at(tab, 287.0, 379.0) != :dark and hue_at(tab, 387.0, 379.0) == :dark  // The belt.
+  expect hue_at(tab, 9.8, 260.0) != :dark and hue_at(tab, 6.0, 260.0) == :dark  // The tube's glass.
+  expect hue_at(tab, 735.0, 103.0) == :green  // The balloon.
+  expect hue_at(tab, 751.4, 146.0) == :dark  // The needle, which is nearly upright.
+}
+
+test "the factory carries on after the browser takes its GPU away" {
+  set_time_limit(10m)
+  tab = open_factory()
+  drag(tab, (535.0, 252.0), (565.0, 252.0))
+  tab.lose_gpu(missing_for: 1s)
+  skip(tab, 3s)
+  redraw(tab)
+  expect hue_at(tab, 680.0, 254.0) == :white and hue_at(tab, 562.0, 252.5) == :dark
+}
