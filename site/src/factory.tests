@@ -85,7 +85,7 @@ fn is_where_it_belongs(factory: Factory, id: ToyId, flicked_at: F64) -> Bool {
   match factory.ledger.places[id] {
     :pile => 52.0 < at.x < 216.0 and at.y < 180.0
     :feeder => 52.0 < at.x < 216.0 and at.y < 219.0 and seconds < 1.1
-    :track => 86.0 < at.x < 800.0 and at.y < 345.0 and seconds < 40.0
+    :track => 86.0 < at.x < 800.0 and at.y < 345.0 and seconds < 25.0
     :belt => 0.0 < at.x < 800.0 and at.y < 395.0 and seconds < 12.0
     :tube => 0.0 < at.x < 80.0 and seconds < 2.0
     :box => true
@@ -134,4 +134,11 @@ test "a flick turns a toy over" {
   factory.flick(id)
   factory.run_for(1.5)
   expect factory.ledger.places[id] == :track and factory.toys[id].body.pose() != before.pose()
+}
+
+test "a toy that catches its foot in a narrow notch is shaken off, and doesn't block the track" {
+  var factory = Factory(:clubtail, Track([Obstacle(:notch, 300, 10)]), 1)
+  factory.run_for(60.0)
+  expect factory.gauges.of(0).count(:backward, :fell) > 0
+  expect factory.ledger.toys_in(:track).all(id => factory.time - factory.toys[id].arrived < 20.0)
 }
