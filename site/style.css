@@ -29,7 +29,7 @@ h1 span { display: inline-block; color: #ffc531; rotate: -10deg; }
 .adjuster output { white-space: nowrap; font-variant-numeric: tabular-nums; }
 footer .row { --gap: 0.25rem; }
 footer .icon[aria-pressed="true"] { color: #101c23; background: #ffc531; }
-.toasts { --toasts-inset: auto 1rem 4.5rem auto; }
+.toasts { --toasts-inset: auto 1rem 7rem auto; }
 
 .stage { position: relative; background: #1d3a44; user-select: none; }
 .stage canvas, .lettering { position: absolute; inset: 0; width: 100%; height: 100%; }

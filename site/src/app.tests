@@ -69,6 +69,7 @@ test "the pointer shows where a click would cut" {
   set_time_limit(10m)
   tab = open_factory()
   tab.click("Ledge")
+  expect not tab.is_visible("Click here to cut a notch.")
   point_at(tab, 620.0, 300.0)
   redraw(tab)
   expect hue_at(tab, 620.0, 268.0) == :blue and card_titles(tab) == ["Wiper 22 mm"]

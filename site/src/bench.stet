@@ -1,12 +1,12 @@
 // The player's hands: the tool that they hold, the drag that's under way, and what can be undone.
 import extra/undo
 import widgets/toasts
+import ./breeds { Breed }
 import ./cutting { Drag }
 import ./game
 import ./geometry { Vec }
 import ./ledger { ToyId }
 import ./track { Kind, Obstacle, Track, first_site, most_drop, spacing }
-import ./breeds { Breed }
 
 pub var tool = Kind.notch
 var selected_id: Int? = none
