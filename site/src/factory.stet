@@ -14,10 +14,8 @@ import ./way_back
 
 pub const step_seconds = 1.0 / 120.0
 
-// A toy is judged and boxed as its center of mass crosses this x. No toy is fast enough to step
-// over the width.
+// A toy is judged and boxed as its center of mass crosses this x.
 pub const exit = 732.0
-const exit_width = 4.0
 
 // How long a full shelf is left to be admired, from when its last box was filled.
 const display_seconds = 4.5
@@ -73,10 +71,11 @@ pub fn Factory.run_for(edit self, seconds: F64) {
 }
 
 pub fn Factory.step(edit self) {
+  starts = @toys.map(toy => toy.body.at.x)
   @shake_track()
   @simulate(:pile, hopper.glass, step_seconds)
   @simulate(:belt, way_back.belt, step_seconds)
-  for id in 0..toy_count { @guide(id) }
+  for id in 0..toy_count { @guide(id, starts[id]) }
   @feed()
   if @ships_at is some(time) and @time > time + shelf.shipping_seconds { @begin_batch() }
 }
@@ -114,7 +113,8 @@ fn Factory.feed(edit self) {
 }
 
 // Carries a toy if the machine is holding it, and sends it on when it's done with its place.
-fn Factory.guide(edit self, id: ToyId) {
+// `last_x` is where it was before this step.
+fn Factory.guide(edit self, id: ToyId, last_x: F64) {
   (start, seconds) = (@toys[id].arrived_as, @time - @toys[id].arrived)
   match @ledger.places[id] {
     :pile | :box => {}
@@ -122,7 +122,7 @@ fn Factory.guide(edit self, id: ToyId) {
       @toys[id].body = hopper.on_wheel(start, @dealer.dealt, seconds)
       if seconds >= hopper.feeding_seconds { @send(id, :track) }
     }
-    :track => @watch_on_track(id)
+    :track => @watch_on_track(id, last_x)
     :belt => if way_back.is_at_mouth(@toys[id].body) { @send(id, :tube) }
     :tube => {
       @toys[id].body = way_back.in_tube(start, seconds)
@@ -137,12 +137,12 @@ fn Factory.spit_out(edit self, id: ToyId) {
   @send(id, :pile)
 }
 
-fn Factory.watch_on_track(edit self, id: ToyId) {
+fn Factory.watch_on_track(edit self, id: ToyId, last_x: F64) {
   @toys[id].note_headway(@time)
   @gauges.follow(id, @toys[id].body, @track, @time)
   if @toys[id].mishap(outline_of(@breed), @track, @time) is some(mishap) {
     @throw_off(id, mishap)
-  } else if exit <= @toys[id].body.at.x < exit + exit_width {
+  } else if last_x < exit <= @toys[id].body.at.x {
     @gauges.note_past(id, @toys[id].body, @time)
     @pack(id)
   }

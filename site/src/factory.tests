@@ -1,4 +1,4 @@
-import ./body { Pose }
+import ./body { Body, Pose }
 import ./track { Kind, Obstacle }
 
 // Runs until the boxes are full, or for five minutes.
@@ -44,12 +44,41 @@ test "a full shelf is shipped, and new toys take the places of those that went" 
   expect factory.ledger.census().on_track > 0
 }
 
-test "a batch can be shipped early, and a toy that passes the exit meanwhile isn't boxed later" {
+test "a batch can be shipped early" {
   var factory = Factory(:clubtail, Track([]), 1)
   while factory.ledger.boxes.size < 3 { factory.step() }
   factory.ship_now()
   factory.run_for(2.02)
   expect factory.ledger.boxes.is_empty() and factory.ships_at is none
+}
+
+// A bare track, with toy 0 in the air over it.
+fn with_flying_toy(x: F64, speed: F64) -> Factory {
+  var factory = Factory(:clubtail, Track([]), 1)
+  factory.toys[0].body = Body { at: vec(x, deck.top - 40.0), velocity: vec(speed, 0.0) }
+  factory.send(0, :track)
+  factory
+}
+
+test "a toy is judged at the exit, however fast it's going" {
+  var factory = with_flying_toy(exit - 0.25, each(40.0, 480.0, 600.0, 5000.0))
+  factory.step()
+  expect factory.ledger.places[0] == :box and factory.ledger.correct == 1
+}
+
+test "a toy that's knocked back through the exit isn't judged" {
+  var factory = with_flying_toy(exit + 5.0, -120.0)
+  factory.run_for(0.1)
+  expect factory.toys[0].body.at.x < exit and factory.ledger.boxes.is_empty()
+}
+
+test "a toy that crosses the exit just before a batch begins rides back, uncounted" {
+  var factory = with_flying_toy(exit - 0.25, 60.0)
+  factory.ships_at = 0.01 - shelf.shipping_seconds
+  factory.run_for(0.02)
+  expect factory.ships_at is none and exit < factory.toys[0].body.at.x < exit + 1.0
+  factory.run_for(2.0)
+  expect factory.ledger.places[0] == :belt and factory.ledger.boxes.is_empty()
 }
 
 // How many toys left the only obstacle in this pose, by its gauge.
