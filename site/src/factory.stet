@@ -1,5 +1,6 @@
 // The whole machine. It takes each toy from place to place, as the ledger allows.
 import random { Rng }
+import ./body { Body }
 import ./breeds { Breed, outline_of }
 import ./deck
 import ./gauges { Gauges }
@@ -33,15 +34,55 @@ pub type Factory {
   dealer: Dealer = Dealer(),
   rng: Rng,
 }
+  claim @toys.size == toy_count
+  // What the ledger has scored is the toy's simulated body, which stays as it was at the exit.
+  claim every boxed in @ledger.boxes { is_record_of(boxed, @toys[boxed.toy].body) }
+  // A full shelf is always due to leave.
+  claim if @ledger.is_full() { @ships_at is not none }
+
+spec fn is_record_of(boxed: Boxed, body: Body) -> Bool {
+  identical(boxed.angle, body.angle) and boxed.is_mirrored == body.is_mirrored and body.at.x >= exit
+}
+
+// Ten degrees are between these, in radians. They don't come from the ledger, so as to check it.
+const under_tolerance = 0.1745
+const over_tolerance = 0.1746
+
+spec fn marches_within(body: Body, radians: F64) -> Bool {
+  not body.is_mirrored and -radians <= body.angle <= radians
+}
+
+// How many of the toys in these boxes face forward, and are within this angle of level.
+spec fn count_marching(boxes: [Boxed], toys: [Toy], radians: F64) -> Int {
+  boxes.count(boxed => toys.get(boxed.toy) is some(held) and marches_within(held.body, radians))
+}
+
+// Whatever has been done to a factory, its score is the number of boxed toys whose bodies are
+// right.
+pub proof fn score_follows_the_bodies(factory: Factory) {
+  claim count_marching(factory.ledger.boxes, factory.toys, under_tolerance)
+    <= factory.ledger.correct
+    <= count_marching(factory.ledger.boxes, factory.toys, over_tolerance)
+}
 
 pub fn Factory.new(breed: Breed, take track: Track, seed: Int) -> Factory {
+  claim identical(result.ledger, Ledger()) and result.ships_at is none
+
   var rng = random.new(seed), toys = List<Toy>()
   for id in 0..toy_count { toys.push(Toy(hopper.poured(id, edit rng), 0.0)) }
   Factory { breed, track, toys, rng }
 }
 
+// The player can't turn a toy, or get it past the exit, except by way of the physics.
+spec fn is_judged_alike(a: Body, b: Body) -> Bool {
+  identical((a.at.x, a.angle, a.is_mirrored), (b.at.x, b.angle, b.is_mirrored))
+}
+
 // Changes the track while it runs. The toys that are on it go up or down with the deck.
 pub fn Factory.refit(edit self, take track: Track) {
+  claim identical(@ledger, old @ledger) and identical(@ships_at, old @ships_at)
+  claim every id in 0..toy_count { is_judged_alike(@toys[id].body, old @toys[id].body) }
+
   for id, obstacle in @track.obstacles {
     if track.obstacles.get(id) != obstacle { @gauges.forget(id) }
   }
@@ -62,6 +103,9 @@ pub fn Factory.loose_toy_at(self, point: Vec) -> ToyId? {
 
 // Tosses a toy in the air, with about enough spin to turn it over.
 pub fn Factory.flick(edit self, id: ToyId) {
+  claim identical(@ledger, old @ledger) and identical(@ships_at, old @ships_at)
+  claim every other in 0..toy_count { is_judged_alike(@toys[other].body, old @toys[other].body) }
+
   @toys[id].body.velocity = vec(40.0, -250.0)
   @toys[id].body.spin = 6.0 + @rng.float() * 3.0
 }
@@ -91,6 +135,8 @@ fn Factory.shake_track(edit self) {
 
 // Toys only bump into others that are in the same place.
 fn Factory.simulate(edit self, place: Place, surface: Surface, seconds: F64) {
+  proved require place != :box
+
   ids = @ledger.toys_in(place)
   var bodies = ids.map(id => @toys[id].body)
   physics.step(edit bodies, outline_of(@breed), surface, seconds)
@@ -160,6 +206,8 @@ fn Factory.throw_off(edit self, id: ToyId, mishap: Mishap) {
 
 // Between batches there's no box for the toy, so it walks on, off the end of the deck.
 fn Factory.pack(edit self, id: ToyId) {
+  proved require @toys[id].body.at.x >= exit
+
   // A toy is judged by the angle that the physics has given it, and by no other.
   spec actual = old @toys[id].body
   claim if @ledger.correct != old @ledger.correct {
@@ -186,7 +234,15 @@ pub fn Factory.batch_seconds(self) -> F64 {
 }
 
 // Sends the boxes away without waiting for the shelf to fill.
-pub fn Factory.ship_now(edit self) { @ships_at = min(@ships_at else @time, @time) }
+pub fn Factory.ship_now(edit self) {
+  claim identical(self, Factory { ..old self, ships_at: @ships_at })
+  claim @ships_at is some(time) and not (time > @time)
+
+  // Pressing it again doesn't hold back a shelf that's already leaving.
+  claim if old @ships_at is some(time) and time <= @time { @ships_at == time }
+
+  @ships_at = min(@ships_at else @time, @time)
+}
 
 // A new batch has a new ledger. It has the toys that were left over, and a new one from the duct
 // for each that was shipped.

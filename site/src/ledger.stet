@@ -38,6 +38,9 @@ pub type Ledger {
   // The toys in the boxes are just those whose place is a box, and none is in two.
   claim @boxes.size == @places.count(place => place == :box)
   claim every boxed in @boxes { @places[boxed.toy] == :box }
+  claim every toy, place in @places {
+    place != :box or any boxed in @boxes { boxed.toy == toy }
+  }
   claim every later in 0..@boxes.size {
     every earlier in 0..later { @boxes[earlier].toy != @boxes[later].toy }
   }
@@ -53,6 +56,8 @@ pub fn Ledger.is_full(self) -> Bool { @boxes.size == box_count }
 
 // The toys that are in a place, in the order of their ids.
 pub fn Ledger.toys_in(self, place: Place) -> List<ToyId> {
+  claim every toy in 0..toy_count { result.has(toy) == (@places[toy] == place) }
+
   var toys = List<ToyId>()
   for toy in 0..toy_count {
     if @places[toy] == place { toys.push(toy) }
