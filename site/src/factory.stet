@@ -247,6 +247,17 @@ pub fn Factory.ship_now(edit self) {
 // A new batch has a new ledger. It has the toys that were left over, and a new one from the duct
 // for each that was shipped.
 fn Factory.begin_batch(edit self) {
+  claim @ledger.boxes.is_empty() and @ledger.correct == 0
+  claim @ships_at is none and identical((@began_at, @time), (old @time, old @time))
+  claim identical((@track, @gauges), (old @track, old @gauges))
+  claim every id in 0..toy_count {
+    if old @ledger.places[id] == :box {
+      @ledger.places[id] == :pile and hopper.is_in_duct(@toys[id].body)
+    } else {
+      @ledger.places[id] == old @ledger.places[id] and identical(@toys[id], old @toys[id])
+    }
+  }
+
   last_batch = replace(edit @ledger, Ledger())
   for id in 0..toy_count { @ledger.move(id, last_batch.places[id]) }
   for turn, boxed in last_batch.boxes {

@@ -31,8 +31,13 @@ const walls = chain(
 
 pub const glass = Surface { rails: walls, friction: 0.15 }
 
+// The duct is above the top of the picture.
+pub spec fn is_in_duct(toy: Body) -> Bool { toy.at.x == duct and toy.at.y < 0.0 }
+
 // A new toy, in the duct and about to fall in. Each `turn` is higher up than the one before.
-pub fn poured(turn: Int, edit rng: Rng) -> Body {
+pub fn poured(turn: Size, edit rng: Rng) -> Body {
+  claim is_in_duct(result)
+
   Body {
     at: vec(duct, -40.0 - F64(turn) * 68.0),
     angle: (rng.float() - 0.5) * tau,
