@@ -13,6 +13,8 @@ import ./toy { Mishap, Toy }
 import ./track { Track }
 import ./way_back
 
+part proofs/factory
+
 pub const step_seconds = 1.0 / 120.0
 
 // A toy is judged and boxed as its center of mass crosses this x.
@@ -73,7 +75,7 @@ pub fn Factory.new(breed: Breed, take track: Track, seed: Int) -> Factory {
   Factory { breed, track, toys, rng }
 }
 
-// The player can't turn a toy, or get it past the exit, except by way of the physics.
+// Whether two bodies are as far along, and are turned the same way.
 spec fn is_judged_alike(a: Body, b: Body) -> Bool {
   identical((a.at.x, a.angle, a.is_mirrored), (b.at.x, b.angle, b.is_mirrored))
 }
@@ -114,18 +116,72 @@ pub fn Factory.run_for(edit self, seconds: F64) {
   for _ in 0..(seconds / step_seconds).round().to_int_clamped() { @step() }
 }
 
+// Whether a step took this toy along the track from short of the exit to the exit, or beyond it.
+spec fn has_crossed(before: Factory, after: Factory, id: ToyId) -> Bool {
+  before.ledger.places[id] == :track
+    and before.toys[id].body.at.x < exit <= after.toys[id].body.at.x
+}
+
+spec fn is_newly_boxed(before: Factory, after: Factory, id: ToyId) -> Bool {
+  before.ledger.places[id] != :box and after.ledger.places[id] == :box
+}
+
 pub fn Factory.step(edit self) {
+  spec before = old self
+
+  // A toy is only boxed as it crosses the exit, and never for a shelf that's due to leave.
+  claim every id in 0..toy_count {
+    if is_newly_boxed(before, self, id) {
+      has_crossed(before, self, id) and before.ships_at is none
+    }
+  }
+
+  // While the shelf takes boxes, no toy gets across unjudged, however fast it's going.
+  claim every id in 0..toy_count {
+    if has_crossed(before, self, id) and before.ships_at is none {
+      @ledger.places[id] == :box or @ledger.is_full()
+    }
+  }
+
+  // The score only rises for a level, forward toy at the exit, and does rise when one is boxed.
+  claim if @ledger.correct > before.ledger.correct {
+    any id in 0..toy_count {
+      has_crossed(before, self, id) and marches_within(@toys[id].body, over_tolerance)
+    }
+  }
+
+  claim every id in 0..toy_count {
+    if is_newly_boxed(before, self, id) and marches_within(@toys[id].body, under_tolerance) {
+      @ledger.correct > before.ledger.correct
+    }
+  }
+
+  // The boxes stay until their shelf has left, which it only does by itself when it's full.
+  claim if before.ships_at is some(time) and @time > time + shelf.shipping_seconds {
+    @ledger.boxes.is_empty() and @ships_at is none
+  } else {
+    @ledger.has_grown_from(before.ledger)
+  }
+
+  claim if before.ships_at is none { (@ships_at is not none) == @ledger.is_full() }
+
   starts = @toys.map(toy => toy.body.at.x)
   @shake_track()
   @simulate(:pile, hopper.glass, step_seconds)
   @simulate(:belt, way_back.belt, step_seconds)
-  for id in 0..toy_count { @guide(id, starts[id]) }
+  @guide_toys(starts)
   @feed()
+  proof ledger.score_gained(before.ledger, @ledger)
+
+  // A shelf can't leave in the step that fills it.
+  prove not (@time > @time + display_seconds + shelf.shipping_seconds)
   if @ships_at is some(time) and @time > time + shelf.shipping_seconds { @begin_batch() }
 }
 
 // The deck shakes so fast that it needs two half steps.
 fn Factory.shake_track(edit self) {
+  claim identical(self, Factory { ..old self, toys: @toys, time: @time })
+
   rails = deck.rails(@track)
   for _ in 0..2 {
     @simulate(:track, deck.surface(rails, @time), step_seconds / 2.0)
@@ -136,6 +192,7 @@ fn Factory.shake_track(edit self) {
 // Toys only bump into others that are in the same place.
 fn Factory.simulate(edit self, place: Place, surface: Surface, seconds: F64) {
   proved require place != :box
+  claim identical(self, Factory { ..old self, toys: @toys })
 
   ids = @ledger.toys_in(place)
   var bodies = ids.map(id => @toys[id].body)
@@ -150,6 +207,12 @@ fn Factory.send(edit self, id: ToyId, to: Place) {
 
 // The wheel takes the lowest toy of the pile, once the last one is out of its way.
 fn Factory.feed(edit self) {
+  claim identical((@ledger.boxes, @ships_at, @time), (old @ledger.boxes, old @ships_at, old @time))
+  claim every id in 0..toy_count {
+    identical(@toys[id].body, old @toys[id].body)
+      and (@ledger.places[id] == :box) == (old @ledger.places[id] == :box)
+  }
+
   if @ledger.places.has(:feeder) { return }
   if @ledger.toys_in(:track).any(id => hopper.blocks_wheel(@toys[id].body)) { return }
   lowest = @ledger.toys_in(:pile).max_by(id => @toys[id].body.at.y) else return
@@ -158,9 +221,36 @@ fn Factory.feed(edit self) {
   @send(lowest, :feeder)
 }
 
+fn Factory.guide_toys(edit self, starts: [F64]) {
+  proved require starts.size == toy_count
+  claim has_guided(old self, self, starts, toy_count)
+
+  for id in 0..toy_count {
+    invariant has_guided(old self, self, starts, id)
+
+    @guide(id, starts[id])
+  }
+}
+
 // Carries a toy if the machine is holding it, and sends it on when it's done with its place.
 // `last_x` is where it was before this step.
 fn Factory.guide(edit self, id: ToyId, last_x: F64) {
+  claim identical(@time, old @time) and @ledger.has_grown_from(old @ledger)
+  claim every other in 0..toy_count {
+    other == id
+      or @ledger.places[other] == old @ledger.places[other]
+        and identical(@toys[other], old @toys[other])
+  }
+
+  claim if old @ledger.places[id] == :track { is_judged_alike(@toys[id].body, old @toys[id].body) }
+  claim if is_due_a_box(old self, id, last_x) {
+    @ledger.places[id] == :box
+      and identical(@ships_at, if @ledger.is_full() { some(@time + display_seconds) } else { none })
+  } else {
+    identical((@ledger.boxes, @ships_at), (old @ledger.boxes, old @ships_at))
+      and (@ledger.places[id] == :box) == (old @ledger.places[id] == :box)
+  }
+
   (start, seconds) = (@toys[id].arrived_as, @time - @toys[id].arrived)
   match @ledger.places[id] {
     :pile | :box => {}
@@ -186,11 +276,11 @@ fn Factory.spit_out(edit self, id: ToyId) {
 fn Factory.watch_on_track(edit self, id: ToyId, last_x: F64) {
   @toys[id].note_headway(@time)
   @gauges.follow(id, @toys[id].body, @track, @time)
-  if @toys[id].mishap(outline_of(@breed), @track, @time) is some(mishap) {
-    @throw_off(id, mishap)
-  } else if last_x < exit <= @toys[id].body.at.x {
+  if last_x < exit <= @toys[id].body.at.x {
     @gauges.note_past(id, @toys[id].body, @time)
     @pack(id)
+  } else if @toys[id].mishap(outline_of(@breed), @track, @time) is some(mishap) {
+    @throw_off(id, mishap)
   }
 }
 
@@ -207,6 +297,7 @@ fn Factory.throw_off(edit self, id: ToyId, mishap: Mishap) {
 // Between batches there's no box for the toy, so it walks on, off the end of the deck.
 fn Factory.pack(edit self, id: ToyId) {
   proved require @toys[id].body.at.x >= exit
+  claim @ledger.has_grown_from(old @ledger)
 
   // A toy is judged by the angle that the physics has given it, and by no other.
   spec actual = old @toys[id].body

@@ -54,6 +54,25 @@ pub fn Ledger.new() -> Ledger {
 
 pub fn Ledger.is_full(self) -> Bool { @boxes.size == box_count }
 
+// Whether it still has all the boxes of an earlier ledger.
+pub spec fn Ledger.has_grown_from(self, earlier: Ledger) -> Bool {
+  @boxes.size >= earlier.boxes.size and identical(@boxes[..earlier.boxes.size], earlier.boxes[..])
+}
+
+// The score has risen just if a correct toy has been boxed since.
+pub proof fn score_gained(earlier: Ledger, later: Ledger) {
+  require later.has_grown_from(earlier)
+  claim later.correct >= earlier.correct
+  claim (later.correct > earlier.correct)
+    == any boxed in later.boxes { boxed.is_correct() and earlier.places[boxed.toy] != :box }
+
+  added = later.boxes[earlier.boxes.size..]
+  prove later.correct == earlier.correct + added.count(boxed => boxed.is_correct())
+  prove every turn, boxed in later.boxes {
+    (earlier.places[boxed.toy] == :box) == (turn < earlier.boxes.size)
+  }
+}
+
 // The toys that are in a place, in the order of their ids.
 pub fn Ledger.toys_in(self, place: Place) -> List<ToyId> {
   claim every toy in 0..toy_count { result.has(toy) == (@places[toy] == place) }
