@@ -275,7 +275,7 @@ fn Factory.spit_out(edit self, id: ToyId) {
 
 fn Factory.watch_on_track(edit self, id: ToyId, last_x: F64) {
   @toys[id].note_headway(@time)
-  @gauges.follow(id, @toys[id].body, @track, @time)
+  @gauges.follow(id, @toys[id].body, last_x, @track, @time)
   if last_x < exit <= @toys[id].body.at.x {
     @gauges.note_past(id, @toys[id].body, @time)
     @pack(id)

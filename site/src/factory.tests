@@ -81,6 +81,13 @@ test "a toy that crosses the exit just before a batch begins rides back, uncount
   expect factory.ledger.places[0] == :belt and factory.ledger.boxes.is_empty()
 }
 
+test "a card counts a toy, however fast it comes" {
+  var factory = with_flying_toy(361.75, each(200.0, 900.0, 5000.0))
+  factory.refit(Track([Obstacle(:ledge, 400, 6)]))
+  factory.run_for(3.0)
+  expect factory.gauges.of(0).count(:marching, :passed) == 1
+}
+
 // How many toys left the only obstacle in this pose, by its gauge.
 fn left_as(factory: Factory, pose: Pose, other_way_up: Pose) -> Int {
   factory.gauges.of(0).count(pose, :passed) + factory.gauges.of(0).count(other_way_up, :flipped)

@@ -34,9 +34,9 @@ pub fn Gauges.new() -> Gauges { Gauges {} }
 
 pub fn Gauges.of(self, obstacle: Int) -> Gauge { @by_obstacle.get(obstacle) else Gauge {} }
 
-// Call this at every step, for each toy on the track.
-pub fn Gauges.follow(edit self, toy: ToyId, body: Body, track: Track, time: F64) {
-  next = approached_by(body, track)
+// Call this at every step, for each toy on the track. `last_x` is where it was before the step.
+pub fn Gauges.follow(edit self, toy: ToyId, body: Body, last_x: F64, track: Track, time: F64) {
+  next = approached_by(body, last_x, track)
   if @visits.get(toy) is some(visit) {
     if body.at.x < F64(track.obstacles[visit.obstacle].at) + runout { return }
     if is_tumbling(body) and next is none { return }
@@ -46,10 +46,10 @@ pub fn Gauges.follow(edit self, toy: ToyId, body: Body, track: Track, time: F64)
   if next is some(obstacle) { @visits[toy] = Visit { obstacle, pose: body.pose() } }
 }
 
-// A toy that's already well inside, as when an obstacle is put down on it, isn't a fair trial.
-fn approached_by(body: Body, track: Track) -> Int? {
+// A toy that's already inside, as when an obstacle is put down on it, isn't a fair trial.
+fn approached_by(body: Body, last_x: F64, track: Track) -> Int? {
   for id, obstacle in track.obstacles {
-    if approach - 6.0 < F64(obstacle.at) - body.at.x <= approach { return id }
+    if last_x < F64(obstacle.at) - approach <= body.at.x { return id }
   }
 
   none

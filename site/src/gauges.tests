@@ -5,7 +5,7 @@ import ./track { Obstacle }
 // Slides toy 0 from one x to another, in a pose.
 fn slide(edit gauges: Gauges, track: Track, pose: Pose, from: Int, to: Int) {
   for x in from..to {
-    gauges.follow(0, Body.posed(pose, vec(F64(x), 0.0)), track, 0.0)
+    gauges.follow(0, Body.posed(pose, vec(F64(x), 0.0)), F64(x - 1), track, 0.0)
   }
 }
 
