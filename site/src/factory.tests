@@ -1,4 +1,6 @@
 import ./body { Body, Pose }
+import ./gauges { Outcome }
+import ./orders { order_for }
 import ./track { Kind, Obstacle }
 
 // Runs until the boxes are full, or for five minutes.
@@ -99,6 +101,69 @@ test "what a gauge says has passed is what arrives in the boxes" {
   arrived = factory.ledger.boxes.map(boxed => factory.toys[boxed.toy].body.pose())
   expect left_as(factory, :marching, :back_tail_first) == arrived.count(pose => pose == :marching)
   expect left_as(factory, :backward, :back_head_first) == arrived.count(pose => pose == :backward)
+}
+
+// Lets twelve toys onto the track, which is three in each pose, and runs until it's empty again.
+// Also returns those that fell, as they were when they did.
+fn after_twelve_toys(breed: Breed, track: Track) -> (Factory, List<Body>) {
+  var factory = Factory(breed, track, 1), fallen = List<Body>()
+  while fallen.size + factory.ledger.boxes.size < 12 {
+    marching = factory.ledger.toys_in(:track)
+    if marching.size + fallen.size + factory.ledger.boxes.size == 12 {
+      for id in factory.ledger.toys_in(:feeder) { factory.send(id, :pile) }
+    }
+
+    factory.step()
+    for id in marching {
+      if factory.ledger.places[id] == :belt { fallen.push(factory.toys[id].body) }
+    }
+  }
+
+  (factory, fallen)
+}
+
+table turned_over(pose: Pose) -> Pose {
+  :marching        => :back_tail_first
+  :back_tail_first => :marching
+  :backward        => :back_head_first
+  :back_head_first => :backward
+}
+
+// Each card has to receive what the one before let by, and the boxes what the last one did, less
+// any toy that was shaken off in between. The obstacles are given from left to right.
+fn expect_cards_to_add_up(breed: Breed, obstacles: [Obstacle]) {
+  (factory, fallen) = after_twelve_toys(breed, Track(obstacles))
+  for pose in Pose.all {
+    var under_way = 3, from = 0.0
+    for id, obstacle in obstacles {
+      (card, to) = (factory.gauges.of(id), F64(obstacle.at - 38))
+      lost = fallen.count(body => body.pose() == pose and from <= body.at.x < to)
+      expect Outcome.all.sum(outcome => card.count(pose, outcome)) == under_way - lost
+      under_way = card.count(pose, :passed) + card.count(turned_over(pose), :flipped)
+      from = F64(obstacle.at + 58)
+    }
+
+    lost = fallen.count(body => body.pose() == pose and from <= body.at.x)
+    arrived = factory.ledger.boxes.count(boxed => factory.toys[boxed.toy].body.pose() == pose)
+    expect arrived == under_way - lost
+  }
+}
+
+test "a card of any kind, anywhere, accounts for all four poses between the wheel and the boxes" {
+  set_time_limit(5m)
+  kind = each(Kind.all)
+  size = each(kind.smallest, kind.usual, 26, kind.largest)
+  expect_cards_to_add_up(each(Breed.all), [Obstacle(kind, each(268, 450, 660), size)])
+}
+
+test "the cards of a whole track add up, even as close together as they can stand" {
+  set_time_limit(5m)
+  crowded = [
+    Obstacle(:ledge, 372, 30), Obstacle(:notch, 468, 20), Obstacle(:ledge, 564, 44),
+    Obstacle(:wiper, 660, 27),
+  ]
+  tracks = Breed.all.map(breed => order_for(breed).answer) + [Track(crowded)]
+  expect_cards_to_add_up(each(Breed.all), tracks[each(0..tracks.size)].in_order())
 }
 
 test "taking a ledge out lifts the toys after it, and clears only its own gauge" {
