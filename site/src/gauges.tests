@@ -1,6 +1,9 @@
+import ./breeds { Breed }
 import ./cards
+import ./factory { Factory, exit }
 import ./geometry { vec }
-import ./track { Obstacle }
+import ./ledger { toy_count }
+import ./track { Kind, Obstacle }
 
 // Slides toy 0 from one x to another, in a pose.
 fn slide(edit gauges: Gauges, track: Track, pose: Pose, from: Int, to: Int) {
@@ -34,4 +37,71 @@ test "a row's bar is shared among its outcomes" {
   expect bars.map(bar => bar.words) == ["3✓", "1✕"]
   expect bars.map(bar => (bar.bounds.left, bar.bounds.right)) == [(291.0, 322.0), (322.0, 343.0)]
   expect cards.bars(notch, gauges.of(0), :marching).is_empty()
+}
+
+// A toy's body after each step of one trip along the track.
+data Trip { film: List<Body> = [], has_fallen: Bool = false }
+
+// Films every trip for 40 seconds, and flicks a toy as each of the seconds in `flicks` begins.
+fn film_trips(edit factory: Factory, flicks: [Int]) -> List<Trip> {
+  var ended = List<Trip>(), trips = List.filled(toy_count, Trip {})
+  for tick in 0..40 * 120 {
+    on_track = factory.ledger.toys_in(:track)
+    if tick % 120 == 0 and flicks.has(tick / 120) and on_track.first() is some(toy) {
+      factory.flick(toy)
+    }
+
+    factory.step()
+    for toy in on_track {
+      trips[toy].film.push(factory.toys[toy].body)
+      trips[toy].has_fallen = factory.ledger.places[toy] == :belt
+      if factory.ledger.places[toy] != :track { ended.push(replace(edit trips[toy], Trip {})) }
+    }
+  }
+
+  ended + trips
+}
+
+// What the card at `site` should say of a trip. A toy is past once it's 58 mm beyond the site and
+// has landed, or else when it reaches the x `limit`.
+fn verdict_on(trip: Trip, site: Int, limit: F64) -> (Pose, Outcome)? {
+  came_as = (try trip.film.first_where(body => body.at.x >= F64(site - 38))).pose()
+  for body in trip.film {
+    has_landed = body.angle.cos().abs() >= 0.7 and body.spin.abs() <= 4.0
+    if body.at.x >= if has_landed { F64(site + 58) } else { limit } {
+      return (came_as, if body.pose() == came_as { :passed } else { :flipped })
+    }
+  }
+
+  if trip.has_fallen { (came_as, :fell) } else { none }
+}
+
+data Cut { kind: Kind, place: u8, size: u8 }
+type Cuts = List<Cut> where 1 <= it.size <= 4
+
+test "on any track, every figure on every card agrees with a film of the toys" (
+  breed: Breed,
+  cuts: Cuts,
+  flicks: List<u8>,
+  seed: u16,
+) {
+  set_time_limit(5m)
+  var track = Track([])
+  for id, cut in cuts {
+    _ = track.fit_near(id, Obstacle(cut.kind, 260 + Int(cut.place) * 37 % 410, 48 - cut.size % 43))
+  }
+
+  var factory = Factory(breed, track, seed)
+  trips = film_trips(edit factory, flicks.map(second => Int(second) % 40))
+  for id, obstacle in track.obstacles {
+    next = track.in_order().first_where(other => other.at > obstacle.at)
+    limit = next.map(other => F64(other.at - 38)) else exit
+    verdicts = trips.filter_map(trip => verdict_on(trip, obstacle.at, limit))
+    for pose in Pose.all {
+      for outcome in Outcome.all {
+        expect factory.gauges.of(id).count(pose, outcome)
+          == verdicts.count(verdict => verdict == (pose, outcome))
+      }
+    }
+  }
 }
