@@ -82,7 +82,7 @@ spec fn is_judged_alike(a: Body, b: Body) -> Bool {
 
 // Changes the track while it runs. The toys that are on it go up or down with the deck.
 pub fn Factory.refit(edit self, take track: Track) {
-  claim identical(@ledger, old @ledger) and identical(@ships_at, old @ships_at)
+  claim identical(self, Factory { ..old self, track: old track, gauges: @gauges, toys: @toys })
   claim every id in 0..toy_count { is_judged_alike(@toys[id].body, old @toys[id].body) }
 
   for id, obstacle in @track.obstacles {
@@ -105,7 +105,7 @@ pub fn Factory.loose_toy_at(self, point: Vec) -> ToyId? {
 
 // Tosses a toy in the air, with about enough spin to turn it over.
 pub fn Factory.flick(edit self, id: ToyId) {
-  claim identical(@ledger, old @ledger) and identical(@ships_at, old @ships_at)
+  claim identical(self, Factory { ..old self, toys: @toys, rng: @rng })
   claim every other in 0..toy_count { is_judged_alike(@toys[other].body, old @toys[other].body) }
 
   @toys[id].body.velocity = vec(40.0, -250.0)

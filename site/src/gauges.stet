@@ -66,6 +66,18 @@ pub fn Gauges.note_past(edit self, toy: ToyId, body: Body, time: F64) {
 pub fn Gauges.note_fall(edit self, toy: ToyId, time: F64) { @end_visit(toy, :fell, time) }
 
 fn Gauges.end_visit(edit self, toy: ToyId, outcome: Outcome, time: F64) {
+  // A visit is counted once, on its own obstacle's card and in the row of the pose that it came in.
+  claim not @visits.has(toy)
+  claim every obstacle: Int {
+    every pose: Pose {
+      every column: Outcome {
+        is_its_figure = (old @visits).get(toy) == Visit { obstacle, pose } and column == outcome
+        @of(obstacle).count(pose, column)
+          == (old self).of(obstacle).count(pose, column) + if is_its_figure { 1 } else { 0 }
+      }
+    }
+  }
+
   visit = @visits.swap_remove(toy) else return
   edit gauge = @by_obstacle.get_or_insert(visit.obstacle, Gauge {})
   gauge.counts.get_or_insert((visit.pose, outcome), 0) += 1

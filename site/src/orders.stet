@@ -38,6 +38,10 @@ const bighead = Order {
 pub type Stars = Int where 0 <= it <= 3
 
 pub fn stars_for(correct: Int, seconds: Int, par: Int) -> Stars {
+  claim (result >= 1) == (correct >= 8)
+  claim (result >= 2) == (correct >= 12)
+  claim (result == 3) == (correct >= 12 and seconds <= par)
+
   if correct < pass_mark { return 0 }
   if correct < box_count { return 1 }
   if seconds > par { 2 } else { 3 }

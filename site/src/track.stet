@@ -57,6 +57,15 @@ pub fn Track.fit(edit self, id: Int, obstacle: Obstacle) -> Bool {
 
   claim if old @obstacles.is_empty() { result }
 
+  // It's only refused if it would break one of the track's two limits.
+  spec is_clear = every other_id, other in old @obstacles {
+    other_id == id or (other.at - obstacle.at).abs() >= 96
+  }
+
+  spec replaced_drop = (old @obstacles).get(id)?.drop() else 0
+  spec others_drop = (old @obstacles).values().sum(other => other.drop()) - replaced_drop
+  claim result == (is_clear and others_drop + obstacle.drop() <= 80)
+
   if not @has_room(id, obstacle.at) or obstacle.drop() > @drop_left_for(id) { return false }
   @obstacles[id] = obstacle
   true
