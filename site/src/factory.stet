@@ -235,21 +235,7 @@ fn Factory.guide_toys(edit self, starts: [F64]) {
 // Carries a toy if the machine is holding it, and sends it on when it's done with its place.
 // `last_x` is where it was before this step.
 fn Factory.guide(edit self, id: ToyId, last_x: F64) {
-  claim identical(@time, old @time) and @ledger.has_grown_from(old @ledger)
-  claim every other in 0..toy_count {
-    other == id
-      or @ledger.places[other] == old @ledger.places[other]
-        and identical(@toys[other], old @toys[other])
-  }
-
-  claim if old @ledger.places[id] == :track { is_judged_alike(@toys[id].body, old @toys[id].body) }
-  claim if is_due_a_box(old self, id, last_x) {
-    @ledger.places[id] == :box
-      and identical(@ships_at, if @ledger.is_full() { some(@time + display_seconds) } else { none })
-  } else {
-    identical((@ledger.boxes, @ships_at), (old @ledger.boxes, old @ships_at))
-      and (@ledger.places[id] == :box) == (old @ledger.places[id] == :box)
-  }
+  claim has_guided_toy(old self, self, id, last_x)
 
   (start, seconds) = (@toys[id].arrived_as, @time - @toys[id].arrived)
   match @ledger.places[id] {
@@ -274,6 +260,9 @@ fn Factory.spit_out(edit self, id: ToyId) {
 }
 
 fn Factory.watch_on_track(edit self, id: ToyId, last_x: F64) {
+  proved require @ledger.places[id] == :track
+  claim has_guided_toy(old self, self, id, last_x)
+
   @toys[id].note_headway(@time)
   @gauges.follow(id, @toys[id].body, last_x, @track, @time)
   if last_x < exit <= @toys[id].body.at.x {

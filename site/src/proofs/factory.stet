@@ -5,7 +5,7 @@ part of factory
 spec fn has_guided(before: Factory, after: Factory, starts: [F64], done: Int) -> Bool {
   require starts.size == toy_count
 
-  due = if after.ledger.is_full() { some(before.time + display_seconds) } else { none }
+  due = departure_if_full(after)
   identical(after.time, before.time)
     and identical(after.ships_at, if before.ships_at is none { due } else { before.ships_at })
     and after.ledger.has_grown_from(before.ledger)
@@ -20,6 +20,31 @@ spec fn has_guided(before: Factory, after: Factory, starts: [F64], done: Int) ->
           (now == :box) == (was == :box)
         }
     }
+}
+
+// What `guide` does. It leaves the other toys alone, and boxes this one just if that's due.
+spec fn has_guided_toy(before: Factory, after: Factory, id: ToyId, last_x: F64) -> Bool {
+  (was, now) = (before.ledger.places[id], after.ledger.places[id])
+  spares_others = every other in 0..toy_count {
+    other == id
+      or after.ledger.places[other] == before.ledger.places[other]
+        and identical(after.toys[other], before.toys[other])
+  }
+
+  spares_others
+    and identical(after.time, before.time)
+    and after.ledger.has_grown_from(before.ledger)
+    and (was != :track or is_judged_alike(after.toys[id].body, before.toys[id].body))
+    and if is_due_a_box(before, id, last_x) {
+      now == :box and identical(after.ships_at, departure_if_full(after))
+    } else {
+      identical((after.ledger.boxes, after.ships_at), (before.ledger.boxes, before.ships_at))
+        and (now == :box) == (was == :box)
+    }
+}
+
+spec fn departure_if_full(factory: Factory) -> F64? {
+  if factory.ledger.is_full() { factory.time + display_seconds } else { none }
 }
 
 spec fn is_due_a_box(factory: Factory, id: ToyId, last_x: F64) -> Bool {
