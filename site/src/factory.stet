@@ -182,7 +182,7 @@ pub fn Factory.step(edit self) {
 fn Factory.shake_track(edit self) {
   claim identical(self, Factory { ..old self, toys: @toys, time: @time })
 
-  rails = deck.rails(@track)
+  rails = deck.rails(@track) + [way_back.end_wall]
   for _ in 0..2 {
     @simulate(:track, deck.surface(rails, @time), step_seconds / 2.0)
     @time += step_seconds / 2.0

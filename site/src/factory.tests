@@ -224,6 +224,18 @@ test "however the track is cut and the toys are flicked, no toy strays or gets s
   }
 }
 
+test "a toy that's flicked again and again off the end of the deck still rides back" {
+  var factory = with_flying_toy(deck.right, 40.0)
+  factory.breed = each(Breed.all)
+  for _ in 0..each(1..=8) {
+    factory.flick(0)
+    factory.run_for(0.4)
+  }
+
+  while factory.ledger.places[0] != :tube and factory.time < 15.0 { factory.step() }
+  expect factory.ledger.places[0] == :tube
+}
+
 test "a flick turns a toy over" {
   var factory = Factory(:clubtail, Track([]), 1)
   while not factory.ledger.places.has(:track) { factory.step() }

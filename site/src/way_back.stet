@@ -7,9 +7,11 @@ import ./physics { Surface }
 pub const belt_speed = 130.0
 pub const belt_shape = Capsule { from: vec(84.0, 402.0), to: vec(782.0, 402.0), radius: 10.0 }
 
-// It has an unseen wall at its far end, for a toy that's thrown that way.
+// An unseen wall at the belt's far end stops any toy that's thrown or flicked that way.
+pub const end_wall = Capsule { from: vec(810.0, -2000.0), to: vec(810.0, 402.0), radius: 10.0 }
+
 pub const belt = Surface {
-  rails: chain([vec(810.0, -2000.0), vec(810.0, 402.0), vec(-100.0, 402.0)], belt_shape.radius),
+  rails: [end_wall] + chain([end_wall.to, vec(-100.0, 402.0)], belt_shape.radius),
   velocity: vec(-belt_speed, 0.0),
   friction: 0.6,
 }
