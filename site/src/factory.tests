@@ -194,10 +194,10 @@ fn is_where_it_belongs(factory: Factory, id: ToyId, flicked_at: F64) -> Bool {
 }
 
 type Slot = Int where 0 <= it < 5
-data Refit { id: Slot, kind: Kind, place: u8, size: u8, flicked: ToyId }
+data Refit { id: Slot, kind: Kind, place: u8, size: u8, flicked: ToyId, ships: Bool }
 type Refits = List<Refit> where it.size <= 8
 
-test "however the track is cut and the toys are flicked, no toy strays or gets stuck" (
+test "however the player cuts, flicks and ships, no toy strays or gets stuck" (
   breed: Breed,
   refits: Refits,
   seed: u8,
@@ -212,6 +212,7 @@ test "however the track is cut and the toys are flicked, no toy strays or gets s
       Obstacle(refit.kind, 260 + Int(refit.place) * 37 % 410, refit.size % 50),
     )
     factory.refit(track)
+    if refit.ships { factory.ship_now() }
     for tick in 0..20 {
       if tick < 6 and factory.loose_toy_at(factory.toys[refit.flicked].body.at) is some(toy) {
         factory.flick(toy)
