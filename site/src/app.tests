@@ -133,6 +133,21 @@ test "a full shelf of another breed earns stars, which outlast a reload" {
   expect tab.texts(css(".stars")) == ["☆☆☆", "★★☆", "☆☆☆"]
 }
 
+test "a quicker shelf earns the third star, and a worse one doesn't take it away" {
+  set_time_limit(10m)
+  tab = open_factory()
+  tab.set_frame_rate(4)
+  for button in ["Dumpling ☆☆☆", "Help", "Ask the foreman", "Fit the foreman's track"] {
+    tab.click(button)
+  }
+
+  tab.click("Fast forward")
+  expect becomes_true(50s, () => tab.is_visible("Dumpling ★★★"))
+  tab.click("Undo")
+  expect becomes_true(30s, () => tab.texts(css(".toast")).any(toast => toast.contains("☆☆☆")))
+  expect tab.texts(css(".stars")) == ["☆☆☆", "★★★", "☆☆☆"]
+}
+
 test "on a phone, a pinch zooms in without cutting, and a tap then cuts where it lands" {
   set_time_limit(10m)
   tab = open_factory()
