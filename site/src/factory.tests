@@ -237,6 +237,17 @@ test "a toy that's flicked again and again off the end of the deck still rides b
   expect factory.ledger.places[0] == :tube
 }
 
+test "a toy that's flicked higher and higher can't get over the end wall" {
+  var factory = with_flying_toy(deck.right, 40.0)
+  for _ in 0..150 {
+    factory.flick(0)
+    factory.run_for(0.1)
+  }
+
+  while factory.ledger.places[0] != :tube and factory.time < 30.0 { factory.step() }
+  expect factory.ledger.places[0] == :tube
+}
+
 test "a flick turns a toy over" {
   var factory = Factory(:clubtail, Track([]), 1)
   while not factory.ledger.places.has(:track) { factory.step() }
