@@ -248,6 +248,19 @@ test "a toy that's flicked higher and higher can't get over the end wall" {
   expect factory.ledger.places[0] == :tube
 }
 
+test "however long a toy is kept in the air, anywhere, it stays in the factory" {
+  set_time_limit(5m)
+  (place, pause) = (each(Place.pile, Place.track, Place.belt), each(0.03, 0.15, 0.3))
+  var factory = Factory(each(Breed.all), Track([Obstacle(:wiper, 660, 12)]), 1)
+  while not factory.ledger.places.has(place) { factory.step() }
+  (toy, until) = (factory.ledger.toys_in(place).reversed()[0], factory.time + 25.0)
+  while factory.time < until + 13.0 {
+    if factory.time < until { factory.flick(toy) }
+    factory.run_for(pause)
+    expect is_where_it_belongs(factory, toy, min(factory.time, until))
+  }
+}
+
 test "a flick turns a toy over" {
   var factory = Factory(:clubtail, Track([]), 1)
   while not factory.ledger.places.has(:track) { factory.step() }
