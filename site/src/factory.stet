@@ -108,6 +108,8 @@ pub fn Factory.flick(edit self, id: ToyId) {
   claim identical(self, Factory { ..old self, toys: @toys, rng: @rng })
   claim every other in 0..toy_count { is_judged_alike(@toys[other].body, old @toys[other].body) }
 
+  // A toy above the top of the factory is left to fall, or enough flicks would clear any wall.
+  if @toys[id].body.at.y < 0.0 { return }
   @toys[id].body.velocity = vec(40.0, -250.0)
   @toys[id].body.spin = 6.0 + @rng.float() * 3.0
 }
