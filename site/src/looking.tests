@@ -20,7 +20,7 @@ pub fn redraw(tab: BrowserTab) {
 }
 
 // Where a place in the factory should be on the canvas. This doesn't ask the page's own camera.
-fn on_canvas(tab: BrowserTab, x: F64, y: F64) -> Vec {
+pub fn on_canvas(tab: BrowserTab, x: F64, y: F64) -> Vec {
   canvas = tab.bounding_box(css("canvas"))
   scale = min(canvas.width / 800.0, canvas.height / 432.0)
   vec(canvas.width, canvas.height) / 2.0 + vec(x - 400.0, y - 216.0) * scale
