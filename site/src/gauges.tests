@@ -3,6 +3,7 @@ import ./cards
 import ./factory { Factory, exit }
 import ./geometry { vec }
 import ./ledger { toy_count }
+import ./orders { order_for }
 import ./track { Kind, Obstacle }
 
 // Slides toy 0 from one x to another, in a pose.
@@ -79,6 +80,15 @@ fn verdict_on(trip: Trip, site: Int, limit: F64) -> (Pose, Outcome)? {
 data Cut { kind: Kind, place: u8, size: u8 }
 type Cuts = List<Cut> where 1 <= it.size <= 4
 
+fn track_with(cuts: [Cut]) -> Track {
+  var track = Track([])
+  for id, cut in cuts {
+    _ = track.fit_near(id, Obstacle(cut.kind, 260 + Int(cut.place) * 37 % 410, 48 - cut.size % 43))
+  }
+
+  track
+}
+
 test "on any track, every figure on every card agrees with a film of the toys" (
   breed: Breed,
   cuts: Cuts,
@@ -86,11 +96,7 @@ test "on any track, every figure on every card agrees with a film of the toys" (
   seed: u16,
 ) {
   set_time_limit(5m)
-  var track = Track([])
-  for id, cut in cuts {
-    _ = track.fit_near(id, Obstacle(cut.kind, 260 + Int(cut.place) * 37 % 410, 48 - cut.size % 43))
-  }
-
+  track = track_with(cuts)
   var factory = Factory(breed, track, seed)
   trips = film_trips(edit factory, flicks.map(second => Int(second) % 40))
   for id, obstacle in track.obstacles {
@@ -103,5 +109,18 @@ test "on any track, every figure on every card agrees with a film of the toys" (
           == verdicts.count(verdict => verdict == (pose, outcome))
       }
     }
+  }
+}
+
+test "whatever is done to a track, putting it back brings back every card" (cuts: Cuts) {
+  set_time_limit(5m)
+  track = order_for(:bighead).answer
+  var factory = Factory(:bighead, track, 1)
+  factory.run_for(14.0)
+  before = factory.gauges
+  factory.refit(track_with(cuts))
+  factory.refit(track)
+  for id, _ in track.obstacles {
+    expect before.of(id).latest is not none and factory.gauges.of(id) == before.of(id)
   }
 }
