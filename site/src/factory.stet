@@ -10,7 +10,7 @@ import ./ledger { Boxed, Ledger, Place, ToyId, toy_count }
 import ./physics { Surface }
 import ./shelf
 import ./toy { Mishap, Toy }
-import ./track { Track }
+import ./track { Obstacle, Track }
 import ./way_back
 
 part proofs/factory
@@ -84,11 +84,9 @@ spec fn is_judged_alike(a: Body, b: Body) -> Bool {
 pub fn Factory.refit(edit self, take track: Track) {
   claim identical(self, Factory { ..old self, track: old track, gauges: @gauges, toys: @toys })
   claim every id in 0..toy_count { is_judged_alike(@toys[id].body, old @toys[id].body) }
+  claim every obstacle: Obstacle { identical(@gauges.of(obstacle), (old @gauges).of(obstacle)) }
 
-  for id, obstacle in @track.obstacles {
-    if track.obstacles.get(id) != obstacle { @gauges.forget(id) }
-  }
-
+  @gauges.refit(track)
   for id in @ledger.toys_in(:track) {
     edit at = @toys[id].body.at
     at.y += deck.level_at(track, at.x) - deck.level_at(@track, at.x)

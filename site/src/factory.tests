@@ -1,5 +1,5 @@
 import ./body { Body, Pose }
-import ./gauges { Outcome }
+import ./gauges { Gauge, Outcome }
 import ./orders { order_for }
 import ./track { Kind, Obstacle }
 
@@ -83,16 +83,18 @@ test "a toy that crosses the exit just before a batch begins rides back, uncount
   expect factory.ledger.places[0] == :belt and factory.ledger.boxes.is_empty()
 }
 
+fn card_of(factory: Factory, id: Int) -> Gauge { factory.gauges.of(factory.track.obstacles[id]) }
+
 test "a card counts a toy, however fast it comes" {
   var factory = with_flying_toy(361.75, each(200.0, 900.0, 5000.0))
   factory.refit(Track([Obstacle(:ledge, 400, 6)]))
   factory.run_for(3.0)
-  expect factory.gauges.of(0).count(:marching, :passed) == 1
+  expect card_of(factory, 0).count(:marching, :passed) == 1
 }
 
 // How many toys left the only obstacle in this pose, by its gauge.
 fn left_as(factory: Factory, pose: Pose, other_way_up: Pose) -> Int {
-  factory.gauges.of(0).count(pose, :passed) + factory.gauges.of(0).count(other_way_up, :flipped)
+  card_of(factory, 0).count(pose, :passed) + card_of(factory, 0).count(other_way_up, :flipped)
 }
 
 test "what a gauge says has passed is what arrives in the boxes" {
@@ -136,7 +138,7 @@ fn expect_cards_to_add_up(breed: Breed, obstacles: [Obstacle]) {
   for pose in Pose.all {
     var under_way = 3, from = 0.0
     for id, obstacle in obstacles {
-      (card, to) = (factory.gauges.of(id), F64(obstacle.at - 38))
+      (card, to) = (card_of(factory, id), F64(obstacle.at - 38))
       lost = fallen.count(body => body.pose() == pose and from <= body.at.x < to)
       expect Outcome.all.sum(outcome => card.count(pose, outcome)) == under_way - lost
       under_way = card.count(pose, :passed) + card.count(turned_over(pose), :flipped)
@@ -166,16 +168,19 @@ test "the cards of a whole track add up, even as close together as they can stan
   expect_cards_to_add_up(each(Breed.all), tracks[each(0..tracks.size)].in_order())
 }
 
-test "taking a ledge out lifts the toys after it, and clears only its own gauge" {
+test "taking a ledge out lifts the toys after it, and only a changed obstacle has a blank card" {
   var track = Track([Obstacle(:wiper, 270, 40), Obstacle(:ledge, 370, 30)])
   var factory = Factory(:clubtail, track, 1)
   factory.run_for(12.0)
-  expect factory.gauges.of(1).latest is not none
+  expect card_of(factory, 1).latest is not none
   track.remove(1)
   factory.refit(track)
   factory.run_for(0.5)
   expect not factory.ledger.places.has(:belt)
-  expect factory.gauges.of(0).latest is not none and factory.gauges.of(1).latest is none
+
+  expect track.fit(1, Obstacle(:ledge, 370, 31))
+  factory.refit(track)
+  expect card_of(factory, 0).latest is not none and card_of(factory, 1).latest is none
 }
 
 // Whether a toy is in the part of the picture where the ledger says that it is, and hasn't been
@@ -277,6 +282,6 @@ test "a flick turns a toy over" {
 test "a toy that catches its foot in a narrow notch is shaken off, and doesn't block the track" {
   var factory = Factory(:clubtail, Track([Obstacle(:notch, 300, 10)]), 1)
   factory.run_for(60.0)
-  expect factory.gauges.of(0).count(:backward, :fell) > 0
+  expect card_of(factory, 0).count(:backward, :fell) > 0
   expect factory.ledger.toys_in(:track).all(id => factory.time - factory.toys[id].arrived < 20.0)
 }

@@ -1,7 +1,7 @@
 // Each obstacle keeps count of the poses that came to it, and of what became of them.
 import ./body { Body, Pose }
 import ./ledger { ToyId }
-import ./track { Track, spacing }
+import ./track { Obstacle, Track, spacing }
 
 // A toy's pose is noted this far before an obstacle, just before its nose could touch it. It's
 // noted again where the next obstacle's count could begin, or later if it hasn't yet landed.
@@ -26,19 +26,21 @@ pub fn Gauge.count(self, pose: Pose, outcome: Outcome) -> Int {
 }
 
 // A toy that's partway past an obstacle, and the pose that it came in.
-type Visit { obstacle: Int, pose: Pose }
+type Visit { obstacle: Obstacle, pose: Pose }
 
-pub type Gauges { by_obstacle: Map<Int, Gauge> = Map(), visits: Map<ToyId, Visit> = Map() }
+// A count belongs to one kind and size of obstacle, in one place. So a changed obstacle has a card
+// of its own, and one that's put back as it was has its old card again.
+pub type Gauges { by_obstacle: Map<Obstacle, Gauge> = Map(), visits: Map<ToyId, Visit> = Map() }
 
 pub fn Gauges.new() -> Gauges { Gauges {} }
 
-pub fn Gauges.of(self, obstacle: Int) -> Gauge { @by_obstacle.get(obstacle) else Gauge {} }
+pub fn Gauges.of(self, obstacle: Obstacle) -> Gauge { @by_obstacle.get(obstacle) else Gauge {} }
 
 // Call this at every step, for each toy on the track. `last_x` is where it was before the step.
 pub fn Gauges.follow(edit self, toy: ToyId, body: Body, last_x: F64, track: Track, time: F64) {
   next = approached_by(body, last_x, track)
   if @visits.get(toy) is some(visit) {
-    if body.at.x < F64(track.obstacles[visit.obstacle].at) + runout { return }
+    if body.at.x < F64(visit.obstacle.at) + runout { return }
     if is_tumbling(body) and next is none { return }
     @note_past(toy, body, time)
   }
@@ -47,9 +49,9 @@ pub fn Gauges.follow(edit self, toy: ToyId, body: Body, last_x: F64, track: Trac
 }
 
 // A toy that's already inside, as when an obstacle is put down on it, isn't a fair trial.
-fn approached_by(body: Body, last_x: F64, track: Track) -> Int? {
-  for id, obstacle in track.obstacles {
-    if last_x < F64(obstacle.at) - approach <= body.at.x { return id }
+fn approached_by(body: Body, last_x: F64, track: Track) -> Obstacle? {
+  for _, obstacle in track.obstacles {
+    if last_x < F64(obstacle.at) - approach <= body.at.x { return obstacle }
   }
 
   none
@@ -68,7 +70,7 @@ pub fn Gauges.note_fall(edit self, toy: ToyId, time: F64) { @end_visit(toy, :fel
 fn Gauges.end_visit(edit self, toy: ToyId, outcome: Outcome, time: F64) {
   // A visit is counted once, on its own obstacle's card and in the row of the pose that it came in.
   claim not @visits.has(toy)
-  claim every obstacle: Int {
+  claim every obstacle: Obstacle {
     every pose: Pose {
       every column: Outcome {
         is_its_figure = (old @visits).get(toy) == Visit { obstacle, pose } and column == outcome
@@ -84,8 +86,7 @@ fn Gauges.end_visit(edit self, toy: ToyId, outcome: Outcome, time: F64) {
   gauge.latest = Reading { pose: visit.pose, outcome, time }
 }
 
-// Starts an obstacle's count again, as when it has been changed.
-pub fn Gauges.forget(edit self, obstacle: Int) {
-  _ = @by_obstacle.swap_remove(obstacle)
-  @visits.retain((_, visit) => visit.obstacle != obstacle)
+// A toy that was partway past an obstacle when that changed isn't counted.
+pub fn Gauges.refit(edit self, track: Track) {
+  @visits.retain((_, visit) => track.obstacles.values().has(visit.obstacle))
 }

@@ -20,10 +20,10 @@ test "neighbors each count a toy once, by the pose that it came in" {
   slide(edit gauges, track, :marching, 310, 470)
   gauges.note_fall(0, 0.0)
   gauges.note_fall(0, 0.0)
-  expect gauges.of(0).count(:back_tail_first, :flipped) == 1
-  expect gauges.of(1).count(:marching, :passed) == 1
-  expect gauges.of(2).count(:marching, :fell) == 1
-  expect [0, 1, 2].all(id => gauges.of(id).counts.size == 1)
+  expect gauges.of(track.obstacles[0]).count(:back_tail_first, :flipped) == 1
+  expect gauges.of(track.obstacles[1]).count(:marching, :passed) == 1
+  expect gauges.of(track.obstacles[2]).count(:marching, :fell) == 1
+  expect track.in_order().all(obstacle => gauges.of(obstacle).counts.size == 1)
 }
 
 test "a row's bar is shared among its outcomes" {
@@ -34,10 +34,10 @@ test "a row's bar is shared among its outcomes" {
     gauges.note_fall(0, 0.0)
   }
 
-  bars = cards.bars(notch, gauges.of(0), :backward)
+  bars = cards.bars(notch, gauges.of(notch), :backward)
   expect bars.map(bar => bar.words) == ["3✓", "1✕"]
   expect bars.map(bar => (bar.bounds.left, bar.bounds.right)) == [(291.0, 322.0), (322.0, 343.0)]
-  expect cards.bars(notch, gauges.of(0), :marching).is_empty()
+  expect cards.bars(notch, gauges.of(notch), :marching).is_empty()
 }
 
 // A toy's body after each step of one trip along the track.
@@ -99,13 +99,13 @@ test "on any track, every figure on every card agrees with a film of the toys" (
   track = track_with(cuts)
   var factory = Factory(breed, track, seed)
   trips = film_trips(edit factory, flicks.map(second => Int(second) % 40))
-  for id, obstacle in track.obstacles {
+  for _, obstacle in track.obstacles {
     next = track.in_order().first_where(other => other.at > obstacle.at)
     limit = next.map(other => F64(other.at - 38)) else exit
     verdicts = trips.filter_map(trip => verdict_on(trip, obstacle.at, limit))
     for pose in Pose.all {
       for outcome in Outcome.all {
-        expect factory.gauges.of(id).count(pose, outcome)
+        expect factory.gauges.of(obstacle).count(pose, outcome)
           == verdicts.count(verdict => verdict == (pose, outcome))
       }
     }
@@ -120,7 +120,8 @@ test "whatever is done to a track, putting it back brings back every card" (cuts
   before = factory.gauges
   factory.refit(track_with(cuts))
   factory.refit(track)
-  for id, _ in track.obstacles {
-    expect before.of(id).latest is not none and factory.gauges.of(id) == before.of(id)
+  for _, obstacle in track.obstacles {
+    expect before.of(obstacle).latest is not none
+      and factory.gauges.of(obstacle) == before.of(obstacle)
   }
 }

@@ -28,8 +28,8 @@ pub fn parts(factory: Factory, selected: Obstacle?, preview: Obstacle?) -> List<
   var all: List<Piece> = [rod(vec(218.0, cards.top - 3.0), vec(794.0, cards.top - 3.0), 1.8, brass)]
   if selected is some(obstacle) { all.push(halo(obstacle)) }
   if preview is some(obstacle) { all.append(chalk_marks(obstacle, factory)) }
-  for id, obstacle in factory.track.obstacles {
-    gauge = factory.gauges.of(id)
+  for _, obstacle in factory.track.obstacles {
+    gauge = factory.gauges.of(obstacle)
     all.append(hardware(obstacle, gauge, factory) + card(obstacle, gauge, factory.time))
   }
 
