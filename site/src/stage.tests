@@ -1,5 +1,5 @@
 import test_tabs { BrowserTab, css, wait }
-import ./looking { card_titles, drag, hue_at, on_canvas, open_factory, redraw, skip }
+import ./looking { card_titles, drag, hue_at, on_canvas, open_factory, redraw, shown_track, skip }
 
 with test_tabs
 
@@ -39,4 +39,47 @@ test "a pinch on a toy doesn't flick it" {
   wait(180ms)
   redraw(tab)
   expect hue_at(tab, 320.0, 239.0) == :blue
+}
+
+test "no unsteady click or tap changes an obstacle of any kind, on its card or off it" {
+  set_time_limit(10m)
+  (tab, canvas) = (open_factory(), css("canvas"))
+  for key in ["1", "n", "2", "n"] { tab.press(key) }
+  track = shown_track(tab)
+  expect track.size == 3
+  for (x, _) in track {
+    for y in [150.0, 330.0] {
+      drag(tab, (F64(x), y), (F64(x) + 2.0, y + 2.0))
+      expect shown_track(tab) == track
+
+      at = on_canvas(tab, F64(x), y)
+      tab.finger_down(canvas, at.x, at.y)
+      tab.finger_move(canvas, at.x + 6.0, at.y - 6.0)
+      tab.finger_up()
+      expect shown_track(tab) == track
+    }
+  }
+}
+
+// The scoreboard and the cards, 15 seconds after a pinch at each of these places.
+fn figures_after_pinching(places: [(F64, F64)]) -> List<Text> {
+  tab = open_factory()
+  for (x, y) in places {
+    for slip in [0.0, 14.0] {
+      pinch(tab, x, y, slip)
+      tab.click("Show all")
+    }
+  }
+
+  skip(tab, 15s)
+  figures = tab.texts(css(".figures p, .gauge text, .readout"))
+  tab.close()
+  figures
+}
+
+test "wherever a pinch begins, the factory goes on as it would have" {
+  set_time_limit(10m)
+  places =
+    List.filled_by(14, i => (200.0 + F64(i) * 40.0, 242.0)) + [(120.0, 150.0), (420.0, 150.0)]
+  expect figures_after_pinching([]) == figures_after_pinching(places)
 }
