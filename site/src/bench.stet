@@ -11,6 +11,7 @@ import ./track { Kind, Obstacle, Track, first_site, most_drop, spacing }
 pub var tool = Kind.notch
 var selected_id: Int? = none
 var pointer: Vec? = none
+var pressed_toy: ToyId? = none
 var history = undo.History<Track>.new()
 
 // Each move of a drag starts again from the track as it was `before`.
@@ -51,17 +52,24 @@ pub fn pick_up(kind: Kind) { (@tool, @selected_id) = (kind, none) }
 pub fn press(at: Vec) {
   release()
   @pointer = at
-  if @pointed_toy is some(toy) { return game.flick(toy) }
+  @pressed_toy = @pointed_toy
+  if @pressed_toy is not none { return }
   @selected_id = @drag?.id
   if @drag is some(drag) {
     if drag.applied(at, @track) is none { return say_no_room() }
     @held = Held { drag, before: @track }
-    point(at)
+    drag_to(at)
   }
 }
 
-pub fn point(at: Vec) {
-  @pointer = at
+// The latest press has turned out to be a click. Its toy may have walked from under it by now.
+pub fn click() {
+  if @pressed_toy.take() is some(toy) { game.flick(toy) }
+}
+
+pub fn point(at: Vec) { @pointer = at }
+
+pub fn drag_to(at: Vec) {
   if @held is some(held) and held.drag.applied(at, held.before) is some(after) { game.refit(after) }
 }
 

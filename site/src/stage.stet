@@ -55,9 +55,13 @@ fn press(event: PointerEvent) {
   }
 }
 
+// There's no motion while a press could still be an unsteady click.
 fn move(event: PointerEvent) {
-  if @pointers.move(event) is some(motion) and not bench.is_dragging { @viewpoint.follow(motion) }
-  bench.point(@viewpoint.place_under(event.x, event.y))
+  motion = @pointers.move(event)
+  if motion is some(gesture) and not bench.is_dragging { @viewpoint.follow(gesture) }
+  at = @viewpoint.place_under(event.x, event.y)
+  bench.point(at)
+  if motion is not none { bench.drag_to(at) }
 }
 
 live cursor: Literal = match (bench.drag?.grip, bench.drag?.obstacle.kind) {
@@ -78,7 +82,7 @@ pub view Stage() {
       on.pointerdown={press(event)}
       on.pointermove={move(event)}
       on.pointerup={
-        @pointers.lift(event)
+        if @pointers.lift(event) { bench.click() }
         bench.release()
       }
       on.pointercancel={
