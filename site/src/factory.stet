@@ -10,7 +10,7 @@ import ./ledger { Boxed, Ledger, Place, ToyId, toy_count }
 import ./physics { Surface }
 import ./shelf
 import ./toy { Mishap, Toy }
-import ./track { Obstacle, Track }
+import ./track { Track }
 import ./way_back
 
 part proofs/factory
@@ -82,11 +82,9 @@ spec fn is_judged_alike(a: Body, b: Body) -> Bool {
 
 // Changes the track while it runs. The toys that are on it go up or down with the deck.
 pub fn Factory.refit(edit self, take track: Track) {
-  claim identical(self, Factory { ..old self, track: old track, gauges: @gauges, toys: @toys })
+  claim identical(self, Factory { ..old self, track: old track, toys: @toys })
   claim every id in 0..toy_count { is_judged_alike(@toys[id].body, old @toys[id].body) }
-  claim every obstacle: Obstacle { identical(@gauges.of(obstacle), (old @gauges).of(obstacle)) }
 
-  @gauges.refit(track)
   for id in @ledger.toys_in(:track) {
     edit at = @toys[id].body.at
     at.y += deck.level_at(track, at.x) - deck.level_at(@track, at.x)

@@ -38,6 +38,9 @@ pub fn Gauges.of(self, obstacle: Obstacle) -> Gauge { @by_obstacle.get(obstacle)
 
 // Call this at every step, for each toy on the track. `last_x` is where it was before the step.
 pub fn Gauges.follow(edit self, toy: ToyId, body: Body, last_x: F64, track: Track, time: F64) {
+  // It isn't a fair trial if the obstacle has changed with the toy partway past.
+  @visits.retain((_, visit) => track.obstacles.any((_, obstacle) => obstacle == visit.obstacle))
+
   next = approached_by(body, last_x, track)
   if @visits.get(toy) is some(visit) {
     if body.at.x < F64(visit.obstacle.at) + runout { return }
@@ -84,9 +87,4 @@ fn Gauges.end_visit(edit self, toy: ToyId, outcome: Outcome, time: F64) {
   edit gauge = @by_obstacle.get_or_insert(visit.obstacle, Gauge {})
   gauge.counts.get_or_insert((visit.pose, outcome), 0) += 1
   gauge.latest = Reading { pose: visit.pose, outcome, time }
-}
-
-// A toy that was partway past an obstacle when that changed isn't counted.
-pub fn Gauges.refit(edit self, track: Track) {
-  @visits.retain((_, visit) => track.obstacles.values().has(visit.obstacle))
 }
