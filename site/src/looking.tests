@@ -53,6 +53,10 @@ pub fn drag(tab: BrowserTab, from: (F64, F64), to: (F64, F64)) {
   tab.pointer_up()
 }
 
+pub fn fit_answer(tab: BrowserTab) {
+  for button in ["Help", "Ask the foreman", "Fit the foreman's track"] { tab.click(button) }
+}
+
 pub fn card_titles(tab: BrowserTab) -> List<Text> { tab.texts(css(".gauge .title")) }
 
 // The track as its cards show it, from left to right: each one's place and title.

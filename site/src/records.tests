@@ -1,5 +1,5 @@
-import test_tabs { wait }
-import ./looking { drag, open_factory, shown_track }
+import test_tabs { BrowserTab, wait }
+import ./looking { drag, fit_answer, open_factory, shown_track }
 
 with test_tabs
 
@@ -10,4 +10,53 @@ test "a track outlasts a reload" {
   tab.reload()
   wait(50ms)
   expect shown_track(tab) == [(420, "Wiper 22 mm"), (550, "Notch 30 mm")]
+}
+
+type Change = cut | slide | slider | add | remove | undo | answer
+
+fn make(tab: BrowserTab, change: Change) {
+  match change {
+    :cut => drag(tab, (535.0, 330.0), (565.0, 330.0))
+    :slide => drag(tab, (550.0, 150.0), (600.0, 150.0))
+    :slider => tab.type("Width", "15")
+    :add => tab.press("n")
+    :remove => tab.click("Remove")
+    :undo => tab.click("Undo")
+    :answer => fit_answer(tab)
+  }
+}
+
+test "every kind of change to every breed's track reaches another tab, and outlasts a reload" {
+  set_time_limit(10m)
+  (tab, other) = (open_factory(), open_factory())
+  breeds = ["Clubtail ☆☆☆", "Dumpling ☆☆☆", "Bighead ☆☆☆"]
+  tracks = breeds.map(breed => {
+    tab.click(breed)
+    other.click(breed)
+    for change in Change.all {
+      before = shown_track(tab)
+      make(tab, change)
+      expect before != shown_track(tab) and shown_track(other) == shown_track(tab)
+    }
+
+    shown_track(tab)
+  })
+
+  tab.reload()
+  wait(50ms)
+  for i, breed in breeds {
+    tab.click(breed)
+    expect shown_track(tab) == tracks[i]
+  }
+}
+
+test "a browser that can't save still keeps each breed's track while the page is open" {
+  set_time_limit(10m)
+  tab = open_factory()
+  tab.set_storage_full(true)
+  tab.press("n")
+  tab.click("Dumpling ☆☆☆")
+  tab.press("n")
+  tab.click("Clubtail ☆☆☆")
+  expect shown_track(tab) == [(268, "Notch 22 mm"), (420, "Wiper 22 mm")]
 }
