@@ -137,3 +137,10 @@ pub fn choose(breed: Breed) {
   @history.clear()
   game.switch_to(breed)
 }
+
+// Another tab has changed a track. What this one could undo would now erase that work.
+pub fn follow_other_tab() {
+  (@held, @selected_id) = (none, none)
+  @history.clear()
+  game.load_track()
+}

@@ -18,17 +18,19 @@ pub var is_paused = false
 pub var is_hurried = false
 var unspent_seconds = 0.0
 
-// The tracks of the breeds that aren't being sorted now.
-var tracks_put_aside = Map<Breed, Track>()
-
 pub live is_untouched = @factory.track == opening_track
 pub live breed = @factory.breed
 pub live order = order_for(@breed)
 pub live batch_seconds = @factory.batch_seconds().to_int_clamped()
 
-// The page opens on a factory that's already at work, with half of the answer fitted.
+// A new player finds half of Clubtail's answer fitted.
+fn track_for(wanted: Breed) -> Track {
+  records.track_of(wanted) else if wanted == :clubtail { opening_track } else { Track([]) }
+}
+
+// The page opens on a factory that's already at work.
 fn opening_factory() -> Factory {
-  var opening = Factory(:clubtail, opening_track, 1)
+  var opening = Factory(:clubtail, track_for(:clubtail), 1)
   opening.run_for(12.0)
   opening
 }
@@ -55,13 +57,19 @@ fn award_stars() {
 }
 
 pub fn switch_to(next: Breed) {
-  @tracks_put_aside[@breed] = @factory.track
-  @factory = Factory(next, @tracks_put_aside.get(next) else Track([]), Random.below(1_000_000))
+  @factory = Factory(next, track_for(next), Random.below(1_000_000))
   @is_paused = false
 }
 
+pub fn refit(take track: Track) {
+  if track == @factory.track { return }
+  records.keep_track(@breed, track)
+  @factory.refit(track)
+}
+
+pub fn load_track() { @factory.refit(track_for(@breed)) }
+
 pub fn toggle_pause() { @is_paused = not @is_paused }
 pub fn toggle_hurry() { @is_hurried = not @is_hurried }
-pub fn refit(take track: Track) { @factory.refit(track) }
 pub fn ship_now() { @factory.ship_now() }
 pub fn flick(toy: ToyId) { @factory.flick(toy) }

@@ -1,8 +1,10 @@
-// The most stars that each breed has earned, which the browser remembers.
+// What the browser remembers of each breed: its track, and the most stars that it has earned.
 import json { Json }
 import storage
+import ./bench
 import ./breeds { Breed }
 import ./orders { Stars }
+import ./track { Obstacle, Track }
 
 data Records { stars_by_breed: Map<Text, Stars> = Map() }
 Records is Json
@@ -16,3 +18,16 @@ pub fn note(breed: Breed, stars: Stars) {
 }
 
 pub fn star_row(stars: Stars) -> Text { "★".repeat(stars) + "☆".repeat(3 - stars) }
+
+data Tracks { obstacles_by_breed: Map<Text, List<Obstacle>> = Map() }
+Tracks is Json
+
+live tracks = storage.slot("tracks", Tracks {}, on.outside_change: bench.follow_other_tab())
+
+pub fn track_of(breed: Breed) -> Track? {
+  Track(try @tracks.value.obstacles_by_breed.get(breed.name))
+}
+
+pub fn keep_track(breed: Breed, track: Track) {
+  @tracks.change(it => it.obstacles_by_breed[breed.name] = track.obstacles.values())
+}

@@ -30,7 +30,7 @@ test "every kind of change to every breed's track reaches another tab, and outla
   set_time_limit(10m)
   (tab, other) = (open_factory(), open_factory())
   breeds = ["Clubtail ☆☆☆", "Dumpling ☆☆☆", "Bighead ☆☆☆"]
-  tracks = breeds.map(breed => {
+  made = breeds.map(breed => {
     tab.click(breed)
     other.click(breed)
     for change in Change.all {
@@ -46,7 +46,7 @@ test "every kind of change to every breed's track reaches another tab, and outla
   wait(50ms)
   for i, breed in breeds {
     tab.click(breed)
-    expect shown_track(tab) == tracks[i]
+    expect shown_track(tab) == made[i]
   }
 }
 
@@ -59,4 +59,20 @@ test "a browser that can't save still keeps each breed's track while the page is
   tab.press("n")
   tab.click("Clubtail ☆☆☆")
   expect shown_track(tab) == [(268, "Notch 22 mm"), (420, "Wiper 22 mm")]
+}
+
+test "a saved track is held to the track's limits, and one that can't be read is passed over" {
+  set_time_limit(10m)
+  tab = open_factory()
+  crowded = `[{"kind":"ledge","at":300,"size":40},{"kind":"notch","at":310,"size":20}]`
+  stored = `{"obstacles_by_breed":{"clubtail":` + crowded + "}}"
+  for (text, shown) in [
+    (stored, (300, "Ledge 40 mm")),
+    (stored.replace("40", "400"), (420, "Wiper 22 mm")),
+  ] {
+    tab.store(:local, "tracks", text)
+    tab.reload()
+    wait(50ms)
+    expect shown_track(tab) == [shown]
+  }
 }

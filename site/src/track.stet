@@ -1,4 +1,5 @@
 // What the player has fitted to the track. It's all in whole millimeters.
+import json { Json }
 
 pub const first_site = 268
 pub const last_site = 660
@@ -18,6 +19,9 @@ pub table Kind | title: Str | measure: Str | smallest: Int | usual: Int | larges
 
 pub data Obstacle { kind: Kind, at: Int, size: Int }
   where first_site <= at <= last_site and kind.smallest <= size <= kind.largest
+
+pub Kind is Json
+pub Obstacle is Json
 
 // The nearest obstacle to the one that's asked for.
 pub fn Obstacle.new(kind: Kind, at: Int, size: Int) -> Obstacle {
