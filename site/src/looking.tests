@@ -53,7 +53,7 @@ pub fn drag(tab: BrowserTab, from: (F64, F64), to: (F64, F64)) {
   tab.pointer_up()
 }
 
-pub fn fit_answer(tab: BrowserTab) {
+pub fn fit_foremans_track(tab: BrowserTab) {
   for button in ["Help", "Ask the foreman", "Fit the foreman's track"] { tab.click(button) }
 }
 

@@ -1,5 +1,5 @@
 import test_tabs { BrowserTab, wait }
-import ./looking { drag, fit_answer, open_factory, shown_track }
+import ./looking { drag, fit_foremans_track, open_factory, shown_track }
 
 with test_tabs
 
@@ -22,7 +22,7 @@ fn make(tab: BrowserTab, change: Change) {
     :add => tab.press("n")
     :remove => tab.click("Remove")
     :undo => tab.click("Undo")
-    :answer => fit_answer(tab)
+    :answer => fit_foremans_track(tab)
   }
 }
 
