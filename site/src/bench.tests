@@ -13,3 +13,28 @@ test "the foreman's track can still be undone after a look at another breed" {
   tab.press("ctrl+z")
   expect shown_track(tab) == [(268, "Notch 22 mm"), (420, "Wiper 22 mm")]
 }
+
+test "each breed's Undo goes back through all of its own tracks, however breeds are interleaved" {
+  set_time_limit(10m)
+  tab = open_factory()
+  breeds = ["Clubtail ☆☆☆", "Dumpling ☆☆☆", "Bighead ☆☆☆"]
+  var earlier = breeds.map(_ => List<List<(Int, Text)>>())
+  for turn, breed in [0, 1, 0, 2, 1, 2, 0, 1] {
+    tab.click(breeds[breed])
+    tab.press("{turn % 3 + 1}")
+    for key in ["n", "w"] {
+      earlier[breed].push(shown_track(tab))
+      tab.press(key)
+    }
+  }
+
+  for breed, tracks in earlier {
+    tab.click(breeds[breed])
+    for was in reverse tracks {
+      tab.click("Undo")
+      expect shown_track(tab) == was
+    }
+
+    expect tab.is_disabled("Undo")
+  }
+}
