@@ -14,6 +14,9 @@ var pointer: Vec? = none
 var pressed_toy: ToyId? = none
 var history = undo.History<Track>.new()
 
+// The histories of the breeds that aren't being sorted now.
+var histories_put_aside = Map<Breed, undo.History<Track>>()
+
 // Each move of a drag starts again from the track as it was `before`.
 data Held { drag: Drag, before: Track }
 var held: Held? = none
@@ -133,8 +136,10 @@ pub fn fit_answer() {
 
 pub fn choose(breed: Breed) {
   if breed == game.breed { return }
-  (@held, @selected_id) = (none, none)
-  @history.clear()
+  release()
+  @selected_id = none
+  @histories_put_aside[game.breed] = @history
+  @history = @histories_put_aside.swap_remove(breed) else undo.History<Track>.new()
   game.switch_to(breed)
 }
 
@@ -142,5 +147,6 @@ pub fn choose(breed: Breed) {
 pub fn follow_other_tab() {
   (@held, @selected_id) = (none, none)
   @history.clear()
+  @histories_put_aside.clear()
   game.load_track()
 }

@@ -38,3 +38,16 @@ test "each breed's Undo goes back through all of its own tracks, however breeds 
     expect tab.is_disabled("Undo")
   }
 }
+
+test "Undo can't erase what another tab has done, even to a breed that's put aside" {
+  set_time_limit(10m)
+  (tab, other) = (open_factory(), open_factory())
+  for breed in ["Clubtail ☆☆☆", "Dumpling ☆☆☆"] {
+    tab.press("n")
+    expect tab.is_enabled("Undo")
+    tab.click(breed)
+    fit_foremans_track(other)
+    tab.click("Clubtail ☆☆☆")
+    expect tab.is_disabled("Undo") and shown_track(tab) == shown_track(other)
+  }
+}
