@@ -1,4 +1,4 @@
-import test_tabs { BrowserTab, wait }
+import test_tabs { BrowserTab, becomes_true, css, wait }
 import ./looking { drag, fit_foremans_track, open_factory, shown_track }
 
 with test_tabs
@@ -75,4 +75,18 @@ test "a saved track is held to the track's limits, and one that can't be read is
     wait(50ms)
     expect shown_track(tab) == [shown]
   }
+}
+
+test "a worse shelf doesn't erase stars that this tab hasn't yet heard of" {
+  set_time_limit(10m)
+  tab = open_factory()
+  tab.set_frame_rate(4)
+  tab.click("Dumpling ☆☆☆")
+  fit_foremans_track(tab)
+  tab.click("Fast forward")
+  tab.store(:local, "records", `{"stars_by_breed":{"dumpling":3}}`, is_heard: false)
+  expect becomes_true(25s, () => tab.count(css(".toast")) == 1)
+  expect tab.has_text(css(".toast"), "★★☆")
+  tab.reload()
+  expect tab.texts(css(".stars")) == ["☆☆☆", "★★★", "☆☆☆"]
 }
