@@ -18,7 +18,9 @@ pub view Lettering(shown: Rect) {
   live verdict = game.factory.ledger.boxes.last().map(boxed => describe(boxed)) else "exit angle"
 
   <svg class="lettering" viewBox="{shown.left} {shown.top} {shown.size().x} {shown.size().y}">
-    for id, obstacle in @obstacles key id { <Card obstacle={obstacle} gauge={@gauges.of(obstacle)}/> }
+    for id, obstacle in @obstacles key id {
+      <Card obstacle={obstacle} gauge={@gauges.of(obstacle)}/>
+    }
     <text class="chalk" x={blueprint.center.x} y={blueprint.center.y - 33.0}>
       "Ship this way →"
     </text>

@@ -62,10 +62,12 @@ pub fn card_titles(tab: BrowserTab) -> List<Text> { tab.texts(css(".gauge .title
 // The track as its cards show it, from left to right: each one's place and title.
 pub fn shown_track(tab: BrowserTab) -> List<(Int, Text)> {
   titles = card_titles(tab)
-  List.filled_by(titles.size, i => {
-    x = tab.attribute(css(".gauge:nth-of-type({i + 1}) .title"), "x") else panic("it has no x")
-    (x.to_int() else panic("its x isn't whole"), titles[i])
-  }).sorted()
+  List
+    .filled_by(titles.size, i => {
+      x = tab.attribute(css(".gauge:nth-of-type({i + 1}) .title"), "x") else panic("it has no x")
+      (x.to_int() else panic("its x isn't whole"), titles[i])
+    })
+    .sorted()
 }
 
 // Lets time pass in few frames. The factory takes just the same steps.

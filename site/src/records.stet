@@ -9,12 +9,20 @@ import ./track { Obstacle, Track }
 data Records { stars_by_breed: Map<Text, Stars> = Map() }
 Records is Json
 
+fn Records.note(edit self, breed: Breed, stars: Stars) {
+  // These stars are kept, and no breed loses any.
+  claim @stars_by_breed.get(breed.name) is some(best) and best >= stars
+  claim every name, had in old @stars_by_breed { (@stars_by_breed.get(name) else 0) >= had }
+
+  @stars_by_breed[breed.name] = stars
+}
+
 live saved = storage.slot("records", Records {})
 
 pub fn stars_of(breed: Breed) -> Stars { @saved.value.stars_by_breed.get(breed.name) else 0 }
 
 pub fn note(breed: Breed, stars: Stars) {
-  if stars > stars_of(breed) { @saved.change(it => it.stars_by_breed[breed.name] = stars) }
+  if stars > stars_of(breed) { @saved.change(it => it.note(breed, stars)) }
 }
 
 pub fn star_row(stars: Stars) -> Text { "★".repeat(stars) + "☆".repeat(3 - stars) }
