@@ -14,7 +14,7 @@ fn Records.note(edit self, breed: Breed, stars: Stars) {
   claim @stars_by_breed.get(breed.name) is some(best) and best >= stars
   claim every name, had in old @stars_by_breed { (@stars_by_breed.get(name) else 0) >= had }
 
-  @stars_by_breed[breed.name] = stars
+  @stars_by_breed[breed.name] = max(stars, @stars_by_breed.get(breed.name) else 0)
 }
 
 live saved = storage.slot("records", Records {})
