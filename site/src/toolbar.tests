@@ -1,5 +1,7 @@
-import test_tabs { css, open_tab, wait }
+import random
+import test_tabs { BrowserTab, css, open_tab, wait }
 import ./looking { open_factory, shown_track, skip }
+import ./track { Obstacle, Track }
 
 with test_tabs
 
@@ -35,4 +37,39 @@ test "Help says what only the pointer could learn from the scoreboard's tip" {
   tip = tab.attribute(css(".figures[data-tip]"), "data-tip") else panic("it has no tip")
   tab.click("Help")
   expect tab.has_text(css("dialog"), tip)
+}
+
+fn press_times(tab: BrowserTab, key: Str, times: Int) {
+  for _ in 0..times { tab.press(key) }
+}
+
+// A new obstacle starts at the far left, so this works from the right.
+fn build_by_keys(tab: BrowserTab, track: Track) {
+  for _ in shown_track(tab) {
+    for key in ["c", "x"] { tab.press(key) }
+  }
+
+  for obstacle in reverse track.in_order() {
+    for key in ["{Int(obstacle.kind) + 1}", "n"] { tab.press(key) }
+    press_times(tab, "d", (obstacle.at - 268) / 8)
+    press_times(tab, "shift+d", (obstacle.at - 268) % 8)
+    press_times(tab, "s", obstacle.kind.usual - obstacle.kind.smallest)
+    press_times(tab, "w", obstacle.size - obstacle.kind.smallest)
+  }
+}
+
+test "keys alone turn any track into any other" {
+  set_time_limit(10m)
+  tab = open_factory()
+  var rng = random.new(1)
+  for count in [4, 1, 3, 0, 5] {
+    var track = Track([])
+    for id in 0..count {
+      _ = track.fit_near(id, Obstacle(Kind.all[rng.below(3)], 260 + rng.below(410), rng.below(50)))
+    }
+
+    build_by_keys(tab, track)
+    expect shown_track(tab)
+      == track.in_order().map(obstacle => (obstacle.at, "{obstacle.kind.title} {obstacle.size} mm"))
+  }
 }
