@@ -34,6 +34,7 @@ footer .icon[aria-pressed="true"] { color: #101c23; background: #ffc531; }
 .stage { position: relative; background: #1d3a44; user-select: none; }
 .stage canvas, .lettering { position: absolute; inset: 0; width: 100%; height: 100%; }
 .stage canvas { touch-action: none; }
+.stage canvas:focus-visible { outline-offset: -2px; }
 .stage > p { position: absolute; inset: 40% 1rem auto; text-align: center; }
 
 /* A pixel here is one of the factory's millimeters. */

@@ -108,6 +108,15 @@ pub fn add() {
   if @selected is none { say_no_room() }
 }
 
+// Goes through the obstacles from left to right, and then round again.
+pub fn select_next() {
+  after = @selected?.at else 0
+  @selected_id = @track.obstacles.keys().min_by(id => {
+    at = @track.obstacles[id].at
+    (at <= after, at)
+  })
+}
+
 pub fn adjust(along: Int = 0, size: Int = 0) {
   (some(id), some(was)) = (@selected_id, @selected) else return
   change(

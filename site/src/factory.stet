@@ -99,6 +99,12 @@ pub fn Factory.loose_toy_at(self, point: Vec) -> ToyId? {
   loose.first_where(id => @toys[id].body.parts(outline_of(@breed)).any(part => part.has(point)))
 }
 
+// The toy that's next to cross the exit.
+pub fn Factory.leading_toy(self) -> ToyId? {
+  coming = @ledger.toys_in(:track).filter(id => @toys[id].body.at.x < exit)
+  coming.max_by(id => @toys[id].body.at.x)
+}
+
 // Tosses a toy in the air, with about enough spin to turn it over.
 pub fn Factory.flick(edit self, id: ToyId) {
   claim identical(self, Factory { ..old self, toys: @toys, rng: @rng })

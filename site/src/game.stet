@@ -73,3 +73,7 @@ pub fn toggle_pause() { @is_paused = not @is_paused }
 pub fn toggle_hurry() { @is_hurried = not @is_hurried }
 pub fn ship_now() { @factory.ship_now() }
 pub fn flick(toy: ToyId) { @factory.flick(toy) }
+
+pub fn flick_leader() {
+  if @factory.leading_toy() is some(toy) { flick(toy) }
+}

@@ -14,7 +14,8 @@ pub view Help(on.close) {
       <p>
         "A toy is correct if it crosses the beam head first, within {tolerance_degrees.to_fixed(0)}° of level. "
         "Fit obstacles that get rid of the other three poses, or turn them over. "
-        "Drag an obstacle to resize it, and its card to move it. Click a toy to flick it over."
+        "Drag an obstacle to resize it, and its card to move it. Click a toy to flick it over. "
+        "Toys that are riding back count as the hopper's."
       </p>
       <p>
         "★ {pass_mark} correct"
@@ -35,7 +36,11 @@ pub view Help(on.close) {
           "Fit the foreman's track"
         </button>
       </details>
-      <details><summary>"Keys"</summary><shortcuts.Sheet commands={commands}/></details>
+      <details>
+        <summary>"Keys"</summary>
+        <shortcuts.Sheet commands={commands}/>
+        <p>"Tab to the picture to zoom with + and -, and to look around with the arrows."</p>
+      </details>
       <button class="primary" autofocus on.click={on.close()}>"Back to work"</button>
     </div>
   </Dialog>

@@ -64,6 +64,12 @@ fn move(event: PointerEvent) {
   if motion is not none { bench.drag_to(at) }
 }
 
+fn look_around(event: KeyEvent) {
+  size = @viewpoint.canvas
+  motion = gestures.key(event, size.x, size.y) else return
+  @viewpoint.follow(motion)
+}
+
 live cursor: Literal = match (bench.drag?.grip, bench.drag?.obstacle.kind) {
   (none, _) => if bench.pointed_toy is none { "default" } else { "pointer" }
   (some(:cutting), _) => "crosshair"
@@ -77,8 +83,10 @@ pub view Stage() {
     <canvas
       role="img"
       aria-label="Toy ankylosaurs rattle from a hopper along a vibrating track."
+      tabindex="0"
       style.cursor={@cursor}
       on.mount={@screen = element}
+      on.keydown={look_around(event)}
       on.pointerdown={press(event)}
       on.pointermove={move(event)}
       on.pointerup={

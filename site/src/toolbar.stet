@@ -5,19 +5,33 @@ import ./bench
 import ./game
 import ./track { Kind }
 
-pub type Action = pick_up(Kind) | add | slide(Int) | resize(Int) | remove | undo | pause | hurry
+pub type Action =
+  | pick_up(Kind)
+  | add
+  | select_next
+  | slide(Int)
+  | resize(Int)
+  | remove
+  | undo
+  | flick
+  | pause
+  | hurry
 
 pub const commands: List<Command<Action>> = [
   Command { id: :pick_up(:ledge), label: "Cut ledges", keys: "1" },
   Command { id: :pick_up(:notch), label: "Cut notches", keys: "2" },
   Command { id: :pick_up(:wiper), label: "Hang wipers", keys: "3" },
   Command { id: :add, label: "Fit one without the pointer", keys: "n" },
+  Command { id: :select_next, label: "Choose the next obstacle", keys: "c" },
   Command { id: :slide(-8), label: "Move it left", keys: "a" },
   Command { id: :slide(8), label: "Move it right", keys: "d" },
+  Command { id: :slide(-1), label: "Nudge it left", keys: "shift+a" },
+  Command { id: :slide(1), label: "Nudge it right", keys: "shift+d" },
   Command { id: :resize(1), label: "Make it larger", keys: "w" },
   Command { id: :resize(-1), label: "Make it smaller", keys: "s" },
   Command { id: :remove, label: "Remove it", keys: "x" },
   Command { id: :undo, label: "Undo", keys: "mod+z" },
+  Command { id: :flick, label: "Flick the leading toy", keys: "t" },
   Command { id: :pause, label: "Pause", keys: "p" },
   Command { id: :hurry, label: "Fast forward", keys: "f" },
 ]
@@ -26,10 +40,12 @@ pub fn perform(chosen: Action) {
   match chosen {
     :pick_up(tool) => bench.pick_up(tool)
     :add => bench.add()
+    :select_next => bench.select_next()
     :slide(along) => bench.adjust(along: along)
     :resize(size) => bench.adjust(size: size)
     :remove => bench.remove_selected()
     :undo => bench.undo_last()
+    :flick => game.flick_leader()
     :pause => game.toggle_pause()
     :hurry => game.toggle_hurry()
   }

@@ -16,8 +16,11 @@ test "a key flicks the toy that's next to cross the exit" {
   set_time_limit(10m)
   (key, verdict) = each(("q", "backward"), ("t", "on its back"))
   tab = open_factory()
+
+  // The first three toys are bunched too closely to turn over. The fourth walks alone.
+  skip(tab, 8s)
   tab.press(key)
-  while not tab.is_visible("1 boxed") { skip(tab, 400ms) }
+  while not tab.is_visible("4 boxed") { skip(tab, 400ms) }
   expect tab.has_text(css(".readout"), verdict)
 }
 
