@@ -169,6 +169,12 @@ pub fn Factory.step(edit self) {
 
   claim if before.ships_at is none { (@ships_at is not none) == @ledger.is_full() }
 
+  // Boxes only go by way of `begin_batch`, whose claims say what becomes of each toy.
+  claim if before.ships_at is not none and @ships_at is none { Factory.begin_batch called }
+
+  // The machine never changes what the player has built.
+  claim identical(@track, before.track)
+
   starts = @toys.map(toy => toy.body.at.x)
   @shake_track()
   @simulate(:pile, hopper.glass, step_seconds)
@@ -212,6 +218,7 @@ fn Factory.send(edit self, id: ToyId, to: Place) {
 // The wheel takes the lowest toy of the pile, once the last one is out of its way.
 fn Factory.feed(edit self) {
   claim identical((@ledger.boxes, @ships_at, @time), (old @ledger.boxes, old @ships_at, old @time))
+  claim identical(@track, old @track)
   claim every id in 0..toy_count {
     identical(@toys[id].body, old @toys[id].body)
       and (@ledger.places[id] == :box) == (old @ledger.places[id] == :box)

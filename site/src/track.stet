@@ -45,6 +45,12 @@ pub type Track { pub readonly obstacles: Map<Int, Obstacle> = Map() }
   }
   claim @obstacles.values().sum(obstacle => obstacle.drop()) <= most_drop
 
+// This doesn't go by `drop` or `most_drop`, so as to check them.
+pub proof fn ledges_clear_the_belt(track: Track) {
+  claim track.obstacles.values().sum(fitted => if fitted.kind == :ledge { fitted.size } else { 0 })
+    <= 80
+}
+
 // A track with each of these obstacles that fits.
 pub fn Track.new(obstacles: [Obstacle]) -> Track {
   var track = Track {}

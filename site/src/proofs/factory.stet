@@ -6,7 +6,7 @@ spec fn has_guided(before: Factory, after: Factory, starts: [F64], done: Int) ->
   require starts.size == toy_count
 
   due = departure_if_full(after)
-  identical(after.time, before.time)
+  identical((after.time, after.track), (before.time, before.track))
     and identical(after.ships_at, if before.ships_at is none { due } else { before.ships_at })
     and after.ledger.has_grown_from(before.ledger)
     and every id in 0..toy_count {
@@ -32,7 +32,7 @@ spec fn has_guided_toy(before: Factory, after: Factory, id: ToyId, last_x: F64) 
   }
 
   spares_others
-    and identical(after.time, before.time)
+    and identical((after.time, after.track), (before.time, before.track))
     and after.ledger.has_grown_from(before.ledger)
     and (was != :track or is_judged_alike(after.toys[id].body, before.toys[id].body))
     and if is_due_a_box(before, id, last_x) {
