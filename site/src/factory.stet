@@ -3,14 +3,15 @@ import random { Rng }
 import ./body { Body }
 import ./breeds { Breed, outline_of }
 import ./deck
-import ./gauges { Gauges }
+import ./gauges { Gauge, Gauges }
 import ./geometry { Vec, vec }
 import ./hopper { Dealer }
 import ./ledger { Boxed, Ledger, Place, ToyId, toy_count }
 import ./physics { Surface }
+import ./setup { Feed }
 import ./shelf
 import ./toy { Mishap, Toy }
-import ./track { Track }
+import ./track { Obstacle, Track }
 import ./way_back
 
 part proofs/factory
@@ -23,16 +24,19 @@ pub const exit = 732.0
 // How long a full shelf is left to be admired, from when its last box was filled.
 const display_seconds = 4.5
 
-// The batch began at the time `began_at`. Once it has a `ships_at`, no more toys join it.
+// The batch began at the time `began_at`. Once it has a `ships_at`, no more toys join it. The wheel
+// last took a toy at the time `taken_at`.
 pub type Factory {
   pub readonly breed: Breed,
   pub readonly track: Track,
+  pub readonly feed: Feed,
   pub readonly ledger: Ledger = Ledger(),
   pub readonly gauges: Gauges = Gauges(),
   pub readonly toys: List<Toy>,
   pub readonly time: F64 = 0.0,
   began_at: F64 = 0.0,
   pub readonly ships_at: F64? = none,
+  taken_at: F64? = none,
   dealer: Dealer = Dealer(),
   rng: Rng,
 }
@@ -67,12 +71,12 @@ pub proof fn score_follows_the_bodies(factory: Factory) {
     <= count_marching(factory.ledger.boxes, factory.toys, over_tolerance)
 }
 
-pub fn Factory.new(breed: Breed, take track: Track, seed: Int) -> Factory {
+pub fn Factory.new(breed: Breed, take track: Track, seed: Int, feed: Feed = :full) -> Factory {
   claim identical(result.ledger, Ledger()) and result.ships_at is none
 
   var rng = random.new(seed), toys = List<Toy>()
   for id in 0..toy_count { toys.push(Toy(hopper.poured(id, edit rng), 0.0)) }
-  Factory { breed, track, toys, rng }
+  Factory { breed, track, feed, toys, rng }
 }
 
 // Whether two bodies are as far along, and are turned the same way.
@@ -92,6 +96,15 @@ pub fn Factory.refit(edit self, take track: Track) {
 
   @track = track
 }
+
+pub fn Factory.set_feed(edit self, feed: Feed) {
+  claim identical(self, Factory { ..old self, feed })
+
+  @feed = feed
+}
+
+// The figures on an obstacle's card, at the present feed.
+pub fn Factory.card(self, obstacle: Obstacle) -> Gauge { @gauges.of(obstacle, @feed) }
 
 // The toy at this point, unless it's boxed or the machine has hold of it.
 pub fn Factory.loose_toy_at(self, point: Vec) -> ToyId? {
@@ -180,7 +193,7 @@ pub fn Factory.step(edit self) {
   @simulate(:pile, hopper.glass, step_seconds)
   @simulate(:belt, way_back.belt, step_seconds)
   @guide_toys(starts)
-  @feed()
+  @load_wheel()
   proof ledger.score_gained(before.ledger, @ledger)
 
   // A shelf can't leave in the step that fills it.
@@ -215,8 +228,9 @@ fn Factory.send(edit self, id: ToyId, to: Place) {
   @toys[id] = Toy(@toys[id].body, @time)
 }
 
-// The wheel takes the lowest toy of the pile, once the last one is out of its way.
-fn Factory.feed(edit self) {
+// The wheel takes the lowest toy of the pile, once the last one is out of its way and the feed
+// allows.
+fn Factory.load_wheel(edit self) {
   claim identical((@ledger.boxes, @ships_at, @time), (old @ledger.boxes, old @ships_at, old @time))
   claim identical(@track, old @track)
   claim every id in 0..toy_count {
@@ -224,12 +238,14 @@ fn Factory.feed(edit self) {
       and (@ledger.places[id] == :box) == (old @ledger.places[id] == :box)
   }
 
-  if @ledger.places.has(:feeder) { return }
+  if @ledger.places.has(:feeder) or not @feed.is_due(@taken_at, @time) { return }
   if @ledger.toys_in(:track).any(id => hopper.blocks_wheel(@toys[id].body)) { return }
   lowest = @ledger.toys_in(:pile).max_by(id => @toys[id].body.at.y) else return
   if @toys[lowest].body.at.y < hopper.shoulder - 30.0 { return }
   @dealer.deal(edit @rng)
   @send(lowest, :feeder)
+  @gauges.note_fed(lowest, @feed)
+  @taken_at = @time
 }
 
 fn Factory.guide_toys(edit self, starts: [F64]) {
@@ -275,7 +291,7 @@ fn Factory.watch_on_track(edit self, id: ToyId, last_x: F64) {
   claim has_guided_toy(old self, self, id, last_x)
 
   @toys[id].note_headway(@time)
-  @gauges.follow(id, @toys[id].body, last_x, @track, @time)
+  @gauges.follow(id, @toys[id].body, last_x, @track, @feed, @time)
   if last_x < exit <= @toys[id].body.at.x {
     @gauges.note_past(id, @toys[id].body, @time)
     @pack(id)

@@ -83,7 +83,7 @@ test "a toy that crosses the exit just before a batch begins rides back, uncount
   expect factory.ledger.places[0] == :belt and factory.ledger.boxes.is_empty()
 }
 
-fn card_of(factory: Factory, id: Int) -> Gauge { factory.gauges.of(factory.track.obstacles[id]) }
+fn card_of(factory: Factory, id: Int) -> Gauge { factory.card(factory.track.obstacles[id]) }
 
 test "a card counts a toy, however fast it comes" {
   var factory = with_flying_toy(361.75, each(200.0, 900.0, 5000.0))
@@ -284,4 +284,45 @@ test "a toy that catches its foot in a narrow notch is shaken off, and doesn't b
   factory.run_for(60.0)
   expect card_of(factory, 0).count(:backward, :fell) > 0
   expect factory.ledger.toys_in(:track).all(id => factory.time - factory.toys[id].arrived < 20.0)
+}
+
+// The wheel took a toy at `time`. It `was_blocked` if another was still in its way a step before.
+data Taking { time: F64, was_blocked: Bool }
+
+fn watch_wheel(edit factory: Factory, seconds: Int, edit takings: List<Taking>) {
+  for _ in 0..seconds * 120 {
+    held = factory.ledger.toys_in(:feeder)
+    was_blocked =
+      factory.ledger.toys_in(:track).any(id => hopper.blocks_wheel(factory.toys[id].body))
+    factory.step()
+    if factory.ledger.toys_in(:feeder).any(id => not held.has(id)) {
+      takings.push(Taking { time: factory.time, was_blocked })
+    }
+  }
+}
+
+test "the wheel waits for the feed and no longer, even just after a change or a new batch" {
+  set_time_limit(5m)
+  (feed, wait) = each(
+    (Feed.two_and_half, 2.5),
+    (Feed.three, 3.0),
+    (Feed.three_and_half, 3.5),
+    (Feed.four, 4.0),
+    (Feed.four_and_half, 4.5),
+    (Feed.five, 5.0),
+  )
+  var factory = Factory(:dumpling, Track([]), 1), takings = List<Taking>()
+  watch_wheel(edit factory, 8, edit takings)
+  at_full = takings.size
+  expect takings[at_full - 1].time - takings[at_full - 2].time < 2.5
+
+  factory.set_feed(feed)
+  watch_wheel(edit factory, 11, edit takings)
+  factory.ship_now()
+  watch_wheel(edit factory, 11, edit takings)
+  expect takings.size >= at_full + 4
+  for i in at_full..takings.size {
+    gap = takings[i].time - takings[i - 1].time
+    expect gap >= wait and (gap < wait + 0.01 or takings[i].was_blocked)
+  }
 }

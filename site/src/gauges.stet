@@ -1,6 +1,7 @@
 // Each obstacle keeps count of the poses that came to it, and of what became of them.
 import ./body { Body, Pose }
 import ./ledger { ToyId }
+import ./setup { Feed }
 import ./track { Obstacle, Track, spacing }
 
 // A toy's pose is noted this far before an obstacle, just before its nose could touch it. It's
@@ -26,20 +27,43 @@ pub fn Gauge.count(self, pose: Pose, outcome: Outcome) -> Int {
 }
 
 // A toy that's partway past an obstacle, and the pose that it came in.
-type Visit { obstacle: Obstacle, pose: Pose }
+type Visit { obstacle: Obstacle, feed: Feed, pose: Pose }
 
-// A count belongs to one kind and size of obstacle, in one place. So a changed obstacle has a card
-// of its own, and one that's put back as it was has its old card again.
-pub type Gauges { by_obstacle: Map<Obstacle, Gauge> = Map(), visits: Map<ToyId, Visit> = Map() }
+// A count belongs to one kind and size of obstacle, in one place, at one feed. So a changed
+// obstacle has a card of its own, and one that's put back as it was has its old card again.
+// `fed_at` has the feed at which the wheel last took each toy.
+pub type Gauges {
+  cards: Map<(Obstacle, Feed), Gauge> = Map(),
+  visits: Map<ToyId, Visit> = Map(),
+  fed_at: Map<ToyId, Feed> = Map(),
+}
 
 pub fn Gauges.new() -> Gauges { Gauges {} }
 
-pub fn Gauges.of(self, obstacle: Obstacle) -> Gauge { @by_obstacle.get(obstacle) else Gauge {} }
+pub fn Gauges.of(self, obstacle: Obstacle, feed: Feed) -> Gauge {
+  @cards.get((obstacle, feed)) else Gauge {}
+}
+
+pub fn Gauges.note_fed(edit self, toy: ToyId, feed: Feed) { @fed_at[toy] = feed }
 
 // Call this at every step, for each toy on the track. `last_x` is where it was before the step.
-pub fn Gauges.follow(edit self, toy: ToyId, body: Body, last_x: F64, track: Track, time: F64) {
+pub fn Gauges.follow(
+  edit self,
+  toy: ToyId,
+  body: Body,
+  last_x: F64,
+  track: Track,
+  feed: Feed,
+  time: F64,
+) {
   // It isn't a fair trial if the obstacle has changed with the toy partway past.
   @visits.retain((_, visit) => track.obstacles.any((_, obstacle) => obstacle == visit.obstacle))
+
+  // Nor is it if the toy was spaced from its neighbors by another feed.
+  if @fed_at.get(toy) is some(earlier) and earlier != feed {
+    _ = @visits.swap_remove(toy)
+    return
+  }
 
   next = approached_by(body, last_x, track)
   if @visits.get(toy) is some(visit) {
@@ -48,7 +72,7 @@ pub fn Gauges.follow(edit self, toy: ToyId, body: Body, last_x: F64, track: Trac
     @note_past(toy, body, time)
   }
 
-  if next is some(obstacle) { @visits[toy] = Visit { obstacle, pose: body.pose() } }
+  if next is some(obstacle) { @visits[toy] = Visit { obstacle, feed, pose: body.pose() } }
 }
 
 // A toy that's already inside, as when an obstacle is put down on it, isn't a fair trial.
@@ -74,17 +98,20 @@ fn Gauges.end_visit(edit self, toy: ToyId, outcome: Outcome, time: F64) {
   // A visit is counted once, on its own obstacle's card and in the row of the pose that it came in.
   claim not @visits.has(toy)
   claim every obstacle: Obstacle {
-    every pose: Pose {
-      every column: Outcome {
-        is_its_figure = (old @visits).get(toy) == Visit { obstacle, pose } and column == outcome
-        @of(obstacle).count(pose, column)
-          == (old self).of(obstacle).count(pose, column) + if is_its_figure { 1 } else { 0 }
+    every feed: Feed {
+      every pose: Pose {
+        every column: Outcome {
+          is_its_row = (old @visits).get(toy) == Visit { obstacle, feed, pose }
+          added = if is_its_row and column == outcome { 1 } else { 0 }
+          @of(obstacle, feed).count(pose, column)
+            == (old self).of(obstacle, feed).count(pose, column) + added
+        }
       }
     }
   }
 
   visit = @visits.swap_remove(toy) else return
-  edit gauge = @by_obstacle.get_or_insert(visit.obstacle, Gauge {})
+  edit gauge = @cards.get_or_insert((visit.obstacle, visit.feed), Gauge {})
   gauge.counts.get_or_insert((visit.pose, outcome), 0) += 1
   gauge.latest = Reading { pose: visit.pose, outcome, time }
 }

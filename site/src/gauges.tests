@@ -9,7 +9,7 @@ import ./track { Kind, Obstacle }
 // Slides toy 0 from one x to another, in a pose.
 fn slide(edit gauges: Gauges, track: Track, pose: Pose, from: Int, to: Int) {
   for x in from..to {
-    gauges.follow(0, Body.posed(pose, vec(F64(x), 0.0)), F64(x - 1), track, 0.0)
+    gauges.follow(0, Body.posed(pose, vec(F64(x), 0.0)), F64(x - 1), track, :full, 0.0)
   }
 }
 
@@ -20,10 +20,10 @@ test "neighbors each count a toy once, by the pose that it came in" {
   slide(edit gauges, track, :marching, 310, 470)
   gauges.note_fall(0, 0.0)
   gauges.note_fall(0, 0.0)
-  expect gauges.of(track.obstacles[0]).count(:back_tail_first, :flipped) == 1
-  expect gauges.of(track.obstacles[1]).count(:marching, :passed) == 1
-  expect gauges.of(track.obstacles[2]).count(:marching, :fell) == 1
-  expect track.in_order().all(obstacle => gauges.of(obstacle).counts.size == 1)
+  expect gauges.of(track.obstacles[0], :full).count(:back_tail_first, :flipped) == 1
+  expect gauges.of(track.obstacles[1], :full).count(:marching, :passed) == 1
+  expect gauges.of(track.obstacles[2], :full).count(:marching, :fell) == 1
+  expect track.in_order().all(obstacle => gauges.of(obstacle, :full).counts.size == 1)
 }
 
 test "a row's bar is shared among its outcomes" {
@@ -34,10 +34,10 @@ test "a row's bar is shared among its outcomes" {
     gauges.note_fall(0, 0.0)
   }
 
-  bars = cards.bars(notch, gauges.of(notch), :backward)
+  bars = cards.bars(notch, gauges.of(notch, :full), :backward)
   expect bars.map(bar => bar.words) == ["3✓", "1✕"]
   expect bars.map(bar => (bar.bounds.left, bar.bounds.right)) == [(291.0, 322.0), (322.0, 343.0)]
-  expect cards.bars(notch, gauges.of(notch), :marching).is_empty()
+  expect cards.bars(notch, gauges.of(notch, :full), :marching).is_empty()
 }
 
 // A toy's body after each step of one trip along the track.
@@ -105,7 +105,7 @@ test "on any track, every figure on every card agrees with a film of the toys" (
     verdicts = trips.filter_map(trip => verdict_on(trip, obstacle.at, limit))
     for pose in Pose.all {
       for outcome in Outcome.all {
-        expect factory.gauges.of(obstacle).count(pose, outcome)
+        expect factory.card(obstacle).count(pose, outcome)
           == verdicts.count(verdict => verdict == (pose, outcome))
       }
     }
@@ -117,11 +117,28 @@ test "whatever is done to a track, putting it back brings back every card" (cuts
   track = order_for(:bighead).answer
   var factory = Factory(:bighead, track, 1)
   factory.run_for(14.0)
-  before = factory.gauges
+  before = factory
   factory.refit(track_with(cuts))
   factory.refit(track)
   for _, obstacle in track.obstacles {
-    expect before.of(obstacle).latest is not none
-      and factory.gauges.of(obstacle) == before.of(obstacle)
+    expect before.card(obstacle).latest is not none
+      and factory.card(obstacle) == before.card(obstacle)
   }
+}
+
+test "a card's figures belong to one feed, and come back with it" {
+  wiper = Obstacle(:wiper, 420, 22)
+  var factory = Factory(:clubtail, Track([wiper]), 1)
+  factory.run_for(20.0)
+  at_full = factory.card(wiper)
+  expect at_full.latest is not none and factory.ledger.census().on_track >= 3
+
+  // Toys that were fed at Full go on meeting the wiper, but the first at 3 s takes longer to come.
+  factory.set_feed(:three)
+  factory.run_for(5.0)
+  expect factory.card(wiper) == Gauge()
+  factory.run_for(15.0)
+  expect factory.card(wiper).latest is not none
+  factory.set_feed(:full)
+  expect factory.card(wiper) == at_full
 }

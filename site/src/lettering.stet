@@ -15,11 +15,12 @@ import ./track { Obstacle }
 pub view Lettering(shown: Rect) {
   live obstacles = game.factory.track.obstacles
   live gauges = game.factory.gauges
+  live feed = game.factory.feed
   live verdict = game.factory.ledger.boxes.last().map(boxed => describe(boxed)) else "exit angle"
 
   <svg class="lettering" viewBox="{shown.left} {shown.top} {shown.size().x} {shown.size().y}">
     for id, obstacle in @obstacles key id {
-      <Card obstacle={obstacle} gauge={@gauges.of(obstacle)}/>
+      <Card obstacle={obstacle} gauge={@gauges.of(obstacle, @feed)}/>
     }
     <text class="chalk" x={blueprint.center.x} y={blueprint.center.y - 33.0}>
       "Ship this way →"

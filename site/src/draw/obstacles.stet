@@ -29,7 +29,7 @@ pub fn parts(factory: Factory, selected: Obstacle?, preview: Obstacle?) -> List<
   if selected is some(obstacle) { all.push(halo(obstacle)) }
   if preview is some(obstacle) { all.append(chalk_marks(obstacle, factory)) }
   for _, obstacle in factory.track.obstacles {
-    gauge = factory.gauges.of(obstacle)
+    gauge = factory.card(obstacle)
     all.append(hardware(obstacle, gauge, factory) + card(obstacle, gauge, factory.time))
   }
 
