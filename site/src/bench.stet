@@ -6,19 +6,20 @@ import ./cutting { Drag }
 import ./game
 import ./geometry { Vec }
 import ./ledger { ToyId }
-import ./track { Kind, Obstacle, Track, first_site, most_drop, spacing }
+import ./setup { Feed, Setup }
+import ./track { Kind, Obstacle, first_site, most_drop, spacing }
 
 pub var tool = Kind.notch
 var selected_id: Int? = none
 var pointer: Vec? = none
 var pressed_toy: ToyId? = none
-var history = undo.History<Track>.new()
+var history = undo.History<Setup>.new()
 
 // The histories of the breeds that aren't being sorted now.
-var histories_put_aside = Map<Breed, undo.History<Track>>()
+var histories_put_aside = Map<Breed, undo.History<Setup>>()
 
-// Each move of a drag starts again from the track as it was `before`.
-data Held { drag: Drag, before: Track }
+// Each move of a drag starts again from the setup as it was `before`.
+data Held { drag: Drag, before: Setup }
 var held: Held? = none
 
 live track = game.factory.track
@@ -60,7 +61,7 @@ pub fn press(at: Vec) {
   @selected_id = @drag?.id
   if @drag is some(drag) {
     if drag.applied(at, @track) is none { return say_no_room() }
-    @held = Held { drag, before: @track }
+    @held = Held { drag, before: game.setup }
     drag_to(at)
   }
 }
@@ -73,11 +74,13 @@ pub fn click() {
 pub fn point(at: Vec) { @pointer = at }
 
 pub fn drag_to(at: Vec) {
-  if @held is some(held) and held.drag.applied(at, held.before) is some(after) { game.refit(after) }
+  if @held is some(held) and held.drag.applied(at, held.before.track) is some(after) {
+    game.refit(Setup { ..held.before, track: after })
+  }
 }
 
 pub fn release() {
-  if @held.take() is some(held) and held.before != @track { @history.record(held.before) }
+  if @held.take() is some(held) and held.before != game.setup { @history.record(held.before) }
 }
 
 pub fn cancel() {
@@ -92,10 +95,10 @@ fn say_no_room() {
   )
 }
 
-// Changes the track, as one step to undo.
-fn change(make: fn(edit Track)) {
+// Changes the setup, as one step to undo.
+fn change(make: fn(edit Setup)) {
   release()
-  var changed = @track
+  var changed = game.setup
   @history.change(edit changed, make)
   game.refit(changed)
 }
@@ -103,7 +106,7 @@ fn change(make: fn(edit Track)) {
 // Fits the tool's obstacle in the first place that has room, for someone who has no pointer.
 pub fn add() {
   (id, obstacle) = (@track.unused_id(), Obstacle(@tool, first_site, @tool.usual))
-  change((edit changed) => _ = changed.fit_near(id, obstacle))
+  change((edit changed) => _ = changed.track.fit_near(id, obstacle))
   @selected_id = id
   if @selected is none { say_no_room() }
 }
@@ -120,27 +123,30 @@ pub fn select_next() {
 pub fn adjust(along: Int = 0, size: Int = 0) {
   (some(id), some(was)) = (@selected_id, @selected) else return
   change(
-    (edit changed) => _ = changed.fit_near(id, Obstacle(was.kind, was.at + along, was.size + size))
+    (edit changed) => _ =
+      changed.track.fit_near(id, Obstacle(was.kind, was.at + along, was.size + size))
   )
 }
 
 pub fn remove_selected() {
   id = @selected_id else return
-  change((edit changed) => changed.remove(id))
+  change((edit changed) => changed.track.remove(id))
 }
+
+pub fn set_feed(feed: Feed) { change((edit changed) => changed.feed = feed) }
 
 pub live can_undo = @history.can_undo()
 
 pub fn undo_last() {
   release()
-  var earlier = @track
+  var earlier = game.setup
   @history.undo(edit earlier)
   game.refit(earlier)
 }
 
 pub fn fit_answer() {
   @selected_id = none
-  change((edit changed) => changed = game.order.answer)
+  change((edit changed) => changed = Setup { track: game.order.answer, feed: :full })
 }
 
 pub fn choose(breed: Breed) {
@@ -148,14 +154,14 @@ pub fn choose(breed: Breed) {
   release()
   @selected_id = none
   @histories_put_aside[game.breed] = @history
-  @history = @histories_put_aside.swap_remove(breed) else undo.History<Track>.new()
+  @history = @histories_put_aside.swap_remove(breed) else undo.History<Setup>.new()
   game.switch_to(breed)
 }
 
-// Another tab has changed a track. What this one could undo would now erase that work.
+// Another tab has changed a setup. What this one could undo would now erase that work.
 pub fn follow_other_tab() {
   (@held, @selected_id) = (none, none)
   @history.clear()
   @histories_put_aside.clear()
-  game.load_track()
+  game.load_setup()
 }

@@ -5,6 +5,7 @@ import ./factory { Factory, step_seconds }
 import ./ledger { ToyId, box_count }
 import ./orders { order_for, stars_for }
 import ./records
+import ./setup { Setup }
 import ./track { Obstacle, Track }
 
 // A hidden tab gets no frames, and shouldn't have to catch up afterward.
@@ -20,17 +21,24 @@ var unspent_seconds = 0.0
 
 pub live is_untouched = @factory.track == opening_track
 pub live breed = @factory.breed
+pub live setup = Setup { track: @factory.track, feed: @factory.feed }
 pub live order = order_for(@breed)
 pub live batch_seconds = @factory.batch_seconds().to_int_clamped()
 
 // A new player finds half of Clubtail's answer fitted.
-fn track_for(wanted: Breed) -> Track {
-  records.track_of(wanted) else if wanted == :clubtail { opening_track } else { Track([]) }
+fn setup_for(wanted: Breed) -> Setup {
+  records.setup_of(wanted)
+    else Setup { track: if wanted == :clubtail { opening_track } else { Track([]) } }
+}
+
+fn factory_for(wanted: Breed, seed: Int) -> Factory {
+  saved = setup_for(wanted)
+  Factory(wanted, saved.track, seed, feed: saved.feed)
 }
 
 // The page opens on a factory that's already at work.
 fn opening_factory() -> Factory {
-  var opening = Factory(:clubtail, track_for(:clubtail), 1)
+  var opening = factory_for(:clubtail, 1)
   opening.run_for(12.0)
   opening
 }
@@ -57,17 +65,22 @@ fn award_stars() {
 }
 
 pub fn switch_to(next: Breed) {
-  @factory = Factory(next, track_for(next), Random.below(1_000_000))
+  @factory = factory_for(next, Random.below(1_000_000))
   @is_paused = false
 }
 
-pub fn refit(take track: Track) {
-  if track == @factory.track { return }
-  records.keep_track(@breed, track)
-  @factory.refit(track)
+pub fn refit(take next: Setup) {
+  if next == @setup { return }
+  records.keep_setup(@breed, next)
+  install(next)
 }
 
-pub fn load_track() { @factory.refit(track_for(@breed)) }
+pub fn load_setup() { install(setup_for(@breed)) }
+
+fn install(next: Setup) {
+  @factory.refit(next.track)
+  @factory.set_feed(next.feed)
+}
 
 pub fn toggle_pause() { @is_paused = not @is_paused }
 pub fn toggle_hurry() { @is_hurried = not @is_hurried }

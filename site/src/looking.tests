@@ -77,3 +77,10 @@ pub fn skip(tab: BrowserTab, time: Duration) {
   tab.set_frame_rate(60)
   wait(200ms)
 }
+
+pub fn shown_feed(tab: BrowserTab) -> Text { tab.texts(css(".feed")).join("") }
+
+pub fn pick_feed(tab: BrowserTab, label: Str) {
+  tab.click(css(".feed"))
+  tab.click(label)
+}

@@ -1,9 +1,10 @@
-// What the browser remembers of each breed: its track, and the most stars that it has earned.
+// What the browser remembers of each breed: its setup, and the most stars that it has earned.
 import json { Json }
 import storage
 import ./bench
 import ./breeds { Breed }
 import ./orders { Stars }
+import ./setup { Feed, Setup }
 import ./track { Obstacle, Track }
 
 data Records { stars_by_breed: Map<Text, Stars> = Map() }
@@ -27,15 +28,26 @@ pub fn note(breed: Breed, stars: Stars) {
 
 pub fn star_row(stars: Stars) -> Text { "★".repeat(stars) + "☆".repeat(3 - stars) }
 
-data Tracks { obstacles_by_breed: Map<Text, List<Obstacle>> = Map() }
+data Tracks {
+  obstacles_by_breed: Map<Text, List<Obstacle>> = Map(),
+  feeds_by_breed: Map<Text, Feed> = Map(),
+}
+
 Tracks is Json
 
 live tracks = storage.slot("tracks", Tracks {}, on.outside_change: bench.follow_other_tab())
 
-pub fn track_of(breed: Breed) -> Track? {
-  Track(try @tracks.value.obstacles_by_breed.get(breed.name))
+// A track that was saved before there were feeds has none.
+pub fn setup_of(breed: Breed) -> Setup? {
+  Setup {
+    track: Track(try @tracks.value.obstacles_by_breed.get(breed.name)),
+    feed: @tracks.value.feeds_by_breed.get(breed.name) else :full,
+  }
 }
 
-pub fn keep_track(breed: Breed, track: Track) {
-  @tracks.change(it => it.obstacles_by_breed[breed.name] = track.obstacles.values())
+pub fn keep_setup(breed: Breed, setup: Setup) {
+  @tracks.change(it => {
+    it.obstacles_by_breed[breed.name] = setup.track.obstacles.values()
+    it.feeds_by_breed[breed.name] = setup.feed
+  })
 }

@@ -1,5 +1,5 @@
 import test_tabs { BrowserTab, becomes_true, css, wait }
-import ./looking { drag, fit_foremans_track, open_factory, shown_track }
+import ./looking { drag, fit_foremans_track, open_factory, pick_feed, shown_feed, shown_track }
 
 with test_tabs
 
@@ -89,4 +89,41 @@ test "a worse shelf doesn't erase stars that this tab hasn't yet heard of" {
   expect tab.has_text(css(".toast"), "★★☆")
   tab.reload()
   expect tab.texts(css(".stars")) == ["☆☆☆", "★★★", "☆☆☆"]
+}
+
+test "each breed's feed reaches another tab, clears its Undo, and outlasts a reload" {
+  set_time_limit(10m)
+  (tab, other) = (open_factory(), open_factory())
+  other.press("n")
+  pick_feed(tab, "3.5 s")
+  expect shown_feed(other) == "Feed: 3.5 s" and other.is_disabled("Undo")
+  tab.click("Dumpling ☆☆☆")
+  expect shown_feed(tab) == "Feed: Full"
+  pick_feed(tab, "5 s")
+
+  tab.reload()
+  wait(50ms)
+  expect shown_feed(tab) == "Feed: 3.5 s" and shown_track(tab) == shown_track(other)
+  tab.click("Dumpling ☆☆☆")
+  expect shown_feed(tab) == "Feed: 5 s"
+}
+
+test "stars and tracks that were saved before there were feeds open at Full" {
+  set_time_limit(10m)
+  tab = open_factory()
+  tab.store(:local, "records", `{"stars_by_breed":{"clubtail":1,"bighead":3}}`)
+  tab.store(
+    :local,
+    "tracks",
+    `{"obstacles_by_breed":{"clubtail":[{"kind":"notch","at":500,"size":20}],`
+      + `"bighead":[{"kind":"ledge","at":300,"size":40}]}}`,
+  )
+  tab.reload()
+  wait(50ms)
+  for (breed, fitted) in [
+    ("Clubtail ★☆☆", (500, "Notch 20 mm")), ("Bighead ★★★", (300, "Ledge 40 mm")),
+  ] {
+    tab.click(breed)
+    expect shown_track(tab) == [fitted] and shown_feed(tab) == "Feed: Full"
+  }
 }

@@ -1,4 +1,8 @@
 // All that the player decides about the machine: its track, and how fast the wheel feeds it.
+import json { Json }
+import ./track { Track }
+
+pub data Setup { track: Track, feed: Feed = :full }
 
 // `seconds` is the least time between the wheel's taking one toy and the next.
 pub table Feed   | label: Str | seconds: F64 {
@@ -9,6 +13,13 @@ pub table Feed   | label: Str | seconds: F64 {
   four           | "4 s"      | 4.0
   four_and_half  | "4.5 s"    | 4.5
   five           | "5 s"      | 5.0
+}
+
+pub Feed is Json
+
+// The feed that waits this many steps longer, or else the one at that end of the range.
+pub fn Feed.stepped(self, steps: Int) -> Feed {
+  Feed.all[(Int(self) + steps).clamp(0, Feed.all.size - 1)]
 }
 
 // Whether the wheel has waited long enough, if it last took a toy at the time `taken_at`.

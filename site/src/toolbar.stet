@@ -1,8 +1,10 @@
 // The controls under the picture, and the keys that do the same.
 import icons { Icon }
+import widgets/menus
 import widgets/shortcuts { Command }
 import ./bench
 import ./game
+import ./setup { Feed }
 import ./track { Kind }
 
 pub type Action =
@@ -12,6 +14,7 @@ pub type Action =
   | slide(Int)
   | resize(Int)
   | remove
+  | step_feed(Int)
   | undo
   | flick
   | pause
@@ -30,6 +33,8 @@ pub const commands: List<Command<Action>> = [
   Command { id: :resize(1), label: "Make it larger", keys: "w" },
   Command { id: :resize(-1), label: "Make it smaller", keys: "s" },
   Command { id: :remove, label: "Remove it", keys: "x" },
+  Command { id: :step_feed(1), label: "Feed more slowly", keys: "g" },
+  Command { id: :step_feed(-1), label: "Feed faster", keys: "shift+g" },
   Command { id: :undo, label: "Undo", keys: "mod+z" },
   Command { id: :flick, label: "Flick the leading toy", keys: "t" },
   Command { id: :pause, label: "Pause", keys: "p" },
@@ -44,6 +49,7 @@ pub fn perform(chosen: Action) {
     :slide(along) => bench.adjust(along: along)
     :resize(size) => bench.adjust(size: size)
     :remove => bench.remove_selected()
+    :step_feed(steps) => bench.set_feed(game.setup.feed.stepped(steps))
     :undo => bench.undo_last()
     :flick => game.flick_leader()
     :pause => game.toggle_pause()
@@ -78,6 +84,7 @@ pub view Toolbar() {
     </div>
     <Adjuster/>
     <div class="row end">
+      <FeedPicker/>
       <button
         class="ghost icon"
         aria-label="Undo"
@@ -110,6 +117,18 @@ pub view Toolbar() {
       </button>
     </div>
   </footer>
+}
+
+// It's a menu, since a select would keep the game's keys for itself, for as long as it had the focus.
+view FeedPicker() {
+  <menus.Menu class="feed" popup_label="Feed" data-tip="The least time from one toy to the next">
+    view label() { "Feed: {game.setup.feed.label}" }
+    for feed in Feed.all {
+      <menus.RadioItem checked={game.setup.feed == feed} on.click={bench.set_feed(feed)}>
+        {feed.label}
+      </menus.RadioItem>
+    }
+  </menus.Menu>
 }
 
 view Adjuster() {

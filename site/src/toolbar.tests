@@ -1,6 +1,6 @@
 import random
 import test_tabs { BrowserTab, css, open_tab, wait }
-import ./looking { open_factory, shown_track, skip }
+import ./looking { open_factory, shown_feed, shown_track, skip }
 import ./track { Obstacle, Track }
 
 with test_tabs
@@ -75,4 +75,17 @@ test "keys alone turn any track into any other" {
     expect shown_track(tab)
       == track.in_order().map(obstacle => (obstacle.at, "{obstacle.kind.title} {obstacle.size} mm"))
   }
+}
+
+test "keys step through every feed, and stop at each end" {
+  tab = open_tab("/")
+  tab.press("shift+g")
+  expect shown_feed(tab) == "Feed: Full" and tab.is_disabled("Undo")
+  for label in ["2.5 s", "3 s", "3.5 s", "4 s", "4.5 s", "5 s", "5 s"] {
+    tab.press("g")
+    expect shown_feed(tab) == "Feed: {label}"
+  }
+
+  tab.press("shift+g")
+  expect shown_feed(tab) == "Feed: 4.5 s"
 }
