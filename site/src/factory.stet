@@ -201,14 +201,22 @@ pub fn Factory.step(edit self) {
   if @ships_at is some(time) and @time > time + shelf.shipping_seconds { @begin_batch() }
 }
 
-// The deck shakes so fast that it needs two half steps.
 fn Factory.shake_track(edit self) {
   claim identical(self, Factory { ..old self, toys: @toys, time: @time })
 
-  rails = deck.rails(@track) + [way_back.end_wall]
+  ids = @ledger.toys_in(:track)
+  var bodies = ids.map(id => @toys[id].body)
+  shake_deck(edit bodies, @breed, @track, edit @time)
+  for i, id in ids { @toys[id].body = bodies[i] }
+}
+
+// One step for the toys on a track, here or in a trial. The deck shakes so fast that it needs two
+// half steps.
+pub fn shake_deck(edit bodies: [Body], breed: Breed, track: Track, edit time: F64) {
+  rails = deck.rails(track) + [way_back.end_wall]
   for _ in 0..2 {
-    @simulate(:track, deck.surface(rails, @time), step_seconds / 2.0)
-    @time += step_seconds / 2.0
+    physics.step(edit bodies, outline_of(breed), deck.surface(rails, time), step_seconds / 2.0)
+    time += step_seconds / 2.0
   }
 }
 

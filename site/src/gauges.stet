@@ -1,6 +1,5 @@
 // Each obstacle keeps count of the poses that came to it, and of what became of them.
 import ./body { Body, Pose }
-import ./ledger { ToyId }
 import ./setup { Feed }
 import ./track { Obstacle, Track, spacing }
 
@@ -34,8 +33,8 @@ type Visit { obstacle: Obstacle, feed: Feed, pose: Pose }
 // `fed_at` has the feed at which the wheel last took each toy.
 pub type Gauges {
   cards: Map<(Obstacle, Feed), Gauge> = Map(),
-  visits: Map<ToyId, Visit> = Map(),
-  fed_at: Map<ToyId, Feed> = Map(),
+  visits: Map<Int, Visit> = Map(),
+  fed_at: Map<Int, Feed> = Map(),
 }
 
 pub fn Gauges.new() -> Gauges { Gauges {} }
@@ -44,12 +43,15 @@ pub fn Gauges.of(self, obstacle: Obstacle, feed: Feed) -> Gauge {
   @cards.get((obstacle, feed)) else Gauge {}
 }
 
-pub fn Gauges.note_fed(edit self, toy: ToyId, feed: Feed) { @fed_at[toy] = feed }
+// The obstacle that a toy is partway past, whose card would count it if it fell now.
+pub fn Gauges.obstacle_met_by(self, toy: Int) -> Obstacle? { @visits.get(toy)?.obstacle }
+
+pub fn Gauges.note_fed(edit self, toy: Int, feed: Feed) { @fed_at[toy] = feed }
 
 // Call this at every step, for each toy on the track. `last_x` is where it was before the step.
 pub fn Gauges.follow(
   edit self,
-  toy: ToyId,
+  toy: Int,
   body: Body,
   last_x: F64,
   track: Track,
@@ -87,14 +89,14 @@ fn approached_by(body: Body, last_x: F64, track: Track) -> Obstacle? {
 // Such a toy could still come down either way up.
 fn is_tumbling(body: Body) -> Bool { body.angle.cos().abs() < 0.7 or body.spin.abs() > 4.0 }
 
-pub fn Gauges.note_past(edit self, toy: ToyId, body: Body, time: F64) {
+pub fn Gauges.note_past(edit self, toy: Int, body: Body, time: F64) {
   came_as = @visits.get(toy)?.pose
   @end_visit(toy, if came_as == body.pose() { :passed } else { :flipped }, time)
 }
 
-pub fn Gauges.note_fall(edit self, toy: ToyId, time: F64) { @end_visit(toy, :fell, time) }
+pub fn Gauges.note_fall(edit self, toy: Int, time: F64) { @end_visit(toy, :fell, time) }
 
-fn Gauges.end_visit(edit self, toy: ToyId, outcome: Outcome, time: F64) {
+fn Gauges.end_visit(edit self, toy: Int, outcome: Outcome, time: F64) {
   // A visit is counted once, on its own obstacle's card and in the row of the pose that it came in.
   claim not @visits.has(toy)
   claim every obstacle: Obstacle {

@@ -24,8 +24,13 @@ pub fn Boxed.is_correct(self) -> Bool {
   claim if result { not @is_mirrored and -0.1746 < @angle < 0.1746 }
   claim if not @is_mirrored and -0.1745 <= @angle <= 0.1745 { result }
 
+  is_right_side_up(@angle, @is_mirrored)
+}
+
+// The verdict at the exit, for the shelf and for a trial.
+pub fn is_right_side_up(angle: F64, is_mirrored: Bool) -> Bool {
   tolerance = tolerance_degrees * pi / 180.0
-  not @is_mirrored and -tolerance <= @angle <= tolerance
+  not is_mirrored and -tolerance <= angle <= tolerance
 }
 
 // One batch of toys. `boxes` is in the order that they were filled.
