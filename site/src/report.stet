@@ -80,3 +80,7 @@ pub fn Report.is_clean(self) -> Bool {
 
   @correct() > 0 and @wrong() == 0
 }
+
+pub fn Report.has_setup_of(self, other: Report) -> Bool {
+  @obstacles == other.obstacles and @feed == other.feed
+}
