@@ -13,6 +13,12 @@ h1 span { display: inline-block; color: #ffc531; rotate: -10deg; }
 .figures p, .adjuster p { margin: 0; }
 .figures b { display: inline-block; min-width: 2ch; text-align: right; font-size: 1.2rem; font-variant-numeric: tabular-nums; color: #f7ecd2; }
 .stars { color: #ffc531; }
+
+/* A breed's button has room for its record, so the picture doesn't jump when a trial ends. */
+.breeds button { display: block; width: 7.25rem; height: auto; padding: 0.1rem 0; line-height: 1.15; }
+.breeds .name { display: block; }
+.breeds .stars, .breeds .record { font-size: 0.75rem; }
+.record { color: #7fe08f; }
 .scoreboard { display: flex; flex-wrap: wrap; column-gap: 1.5rem; margin-left: auto; }
 .score p:first-child b { color: #7fe08f; }
 .score p:last-child b { min-width: 3ch; }
@@ -27,6 +33,10 @@ h1 span { display: inline-block; color: #ffc531; rotate: -10deg; }
 .adjuster label { display: flex; flex: 0 1 20rem; min-width: 0; align-items: center; gap: 0.75rem; }
 .adjuster input { flex: 1; min-width: 0; }
 .adjuster output { white-space: nowrap; font-variant-numeric: tabular-nums; }
+footer { position: relative; }
+footer .feed { min-width: 7rem; }
+.trial { position: absolute; bottom: calc(100% + 0.5rem); left: 0.5rem; display: flex; align-items: center; gap: 0.75rem; padding: 0.35rem 0.35rem 0.35rem 0.75rem; border-radius: 0.5rem; background: #101c23; white-space: nowrap; }
+.trial progress { width: 8rem; }
 footer .row { --gap: 0.25rem; }
 footer .icon[aria-pressed="true"] { color: #101c23; background: #ffc531; }
 .toasts { --toasts-inset: auto 1rem 7rem auto; }
@@ -51,7 +61,7 @@ footer .icon[aria-pressed="true"] { color: #101c23; background: #ffc531; }
 @media (max-width: 640px), (max-height: 480px) {
   header, footer { gap: 0.15rem 0.6rem; padding: 0.25rem 0.5rem; font-size: 0.8rem; }
   h1 { font-size: 1.05rem; }
-  .breeds button { padding-inline: 0.4rem; font-size: 0.8rem; }
+  .breeds button { width: 6.2rem; font-size: 0.8rem; }
   .figures { gap: 0.25rem; }
   .figures b { font-size: 0.95rem; }
   .scoreboard { column-gap: 0.6rem; margin-left: 0; }

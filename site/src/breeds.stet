@@ -1,8 +1,10 @@
 // The toys' shapes. Nothing anywhere says which pose an obstacle should pass: that follows from
 // these outlines and their balance alone, so half a millimeter here can change a puzzle's answer.
+import json { Json }
 import ./geometry { Capsule, Vec, vec }
 
 pub type Breed = clubtail | dumpling | bighead
+pub Breed is Json
 
 // A toy that stands facing right, measured from its center of mass. `gyration` is its radius of
 // gyration: the larger that is, the slower the toy is to tip.

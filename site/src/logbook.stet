@@ -2,6 +2,7 @@
 //
 // Each trial is saved by itself and never changed, and the log is worked out from them all. So no
 // tab can overwrite another's record, and a tab only throws away a clean trial if it has a better.
+import json { Json }
 import ./breeds { Breed }
 import ./report { Report }
 
@@ -9,6 +10,7 @@ pub const most_lines = 8
 
 // `ended_at` is in milliseconds, and only serves to put the trials in order.
 pub data Entry { key id: Text, ended_at: u64, report: Report }
+pub Entry is Json
 
 // A trial that has just ended is the newest, even if the device's clock has been put back.
 pub fn Entry.after(entries: [Entry], id: Str, now: u64, report: Report) -> Entry {

@@ -1,5 +1,5 @@
 // Helpers for tests that open the page and look at its picture.
-import test_tabs { BrowserTab, css, open_blank_tab, wait }
+import test_tabs { BrowserTab, becomes_true, css, open_blank_tab, wait }
 import ./geometry { Vec, vec }
 
 pub fn open_factory() -> BrowserTab {
@@ -83,4 +83,12 @@ pub fn shown_feed(tab: BrowserTab) -> Text { tab.texts(css(".feed")).join("") }
 pub fn pick_feed(tab: BrowserTab, label: Str) {
   tab.click(css(".feed"))
   tab.click(label)
+}
+
+pub fn finish_trial(tab: BrowserTab) { expect becomes_true(5s, () => tab.is_enabled("Trial")) }
+
+pub fn run_trial(tab: BrowserTab) {
+  tab.press("r")
+  expect tab.is_disabled("Trial")
+  finish_trial(tab)
 }

@@ -1,4 +1,5 @@
 // What a trial found. Reports are saved, so one that doesn't add up can't be made or read back.
+import json { Json }
 import ./body { Pose }
 import ./breeds { Breed }
 import ./setup { Feed }
@@ -51,6 +52,9 @@ pub data Report {
   where milliseconds > 0 and rows.size == 4
     and rows.all(row => row.toys() == toys_a_pose and row.fell_at.size == obstacles.size)
 
+pub Tally is Json
+pub Report is Json
+
 pub fn Report.row(self, pose: Pose) -> Tally { @rows[Int(pose)] }
 
 pub fn Report.totals(self) -> Tally {
@@ -74,6 +78,8 @@ pub fn Report.rate(self) -> Int {
 }
 
 pub fn Report.shown_rate(self) -> Text { "{@rate() / 10}.{@rate() % 10}" }
+
+pub fn Report.summary(self) -> Text { "{@correct()} correct, {@wrong()} wrong, {@shown_rate()} a minute" }
 
 pub fn Report.is_clean(self) -> Bool {
   claim result == (@rows.any(row => row.correct > 0) and @rows.all(row => row.wrong == 0))

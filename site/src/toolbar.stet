@@ -4,8 +4,11 @@ import widgets/menus
 import widgets/shortcuts { Command }
 import ./bench
 import ./game
+import ./orders { order_for }
+import ./report { trial_size }
 import ./setup { Feed }
 import ./track { Kind }
+import ./trials
 
 pub type Action =
   | pick_up(Kind)
@@ -15,6 +18,8 @@ pub type Action =
   | resize(Int)
   | remove
   | step_feed(Int)
+  | run_trial
+  | cancel_trial
   | undo
   | flick
   | pause
@@ -35,6 +40,8 @@ pub const commands: List<Command<Action>> = [
   Command { id: :remove, label: "Remove it", keys: "x" },
   Command { id: :step_feed(1), label: "Feed more slowly", keys: "g" },
   Command { id: :step_feed(-1), label: "Feed faster", keys: "shift+g" },
+  Command { id: :run_trial, label: "Run a trial", keys: "r" },
+  Command { id: :cancel_trial, label: "Cancel the trial", keys: "shift+r" },
   Command { id: :undo, label: "Undo", keys: "mod+z" },
   Command { id: :flick, label: "Flick the leading toy", keys: "t" },
   Command { id: :pause, label: "Pause", keys: "p" },
@@ -50,6 +57,8 @@ pub fn perform(chosen: Action) {
     :resize(size) => bench.adjust(size: size)
     :remove => bench.remove_selected()
     :step_feed(steps) => bench.set_feed(game.setup.feed.stepped(steps))
+    :run_trial => trials.run(game.breed, game.setup)
+    :cancel_trial => trials.cancel()
     :undo => bench.undo_last()
     :flick => game.flick_leader()
     :pause => game.toggle_pause()
@@ -83,8 +92,18 @@ pub view Toolbar() {
       }
     </div>
     <Adjuster/>
-    <div class="row end">
+    <div class="row">
       <FeedPicker/>
+      <button
+        data-tip="Try this setup on {trial_size} toys"
+        disabled={trials.progress is not none}
+        on.click={perform(:run_trial)}
+      >
+        "Trial"
+      </button>
+      <TrialProgress/>
+    </div>
+    <div class="row end">
       <button
         class="ghost icon"
         aria-label="Undo"
@@ -129,6 +148,15 @@ view FeedPicker() {
       </menus.RadioItem>
     }
   </menus.Menu>
+}
+
+view TrialProgress() {
+  progress = trials.progress else return
+  <div class="trial">
+    "Trying {order_for(progress.breed).title}"
+    <progress aria-label="Trial's progress" max={trial_size} value={progress.toys}></progress>
+    <button class="small" on.click={trials.cancel()}>"Cancel"</button>
+  </div>
 }
 
 view Adjuster() {
