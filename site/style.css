@@ -41,6 +41,18 @@ footer .row { --gap: 0.25rem; }
 footer .icon[aria-pressed="true"] { color: #101c23; background: #ffc531; }
 .toasts { --toasts-inset: auto 1rem 7rem auto; }
 
+.log h2, .log h3, .log p, .report h2, .report p { margin: 0; }
+.log { width: 40rem; }
+.log .line { display: block; flex: 1; text-align: left; }
+.log .line small { display: block; }
+.log .line svg { vertical-align: middle; }
+.log .line:hover b { text-decoration: underline; }
+.log .pinned b, .verdict b { color: #7fe08f; }
+.report { width: 52rem; }
+.report th, .report th * { white-space: normal; vertical-align: bottom; }
+.report thead th { padding-bottom: 0.25rem; }
+.report tbody tr:last-child { font-weight: 700; }
+
 .stage { position: relative; background: #1d3a44; user-select: none; }
 .stage canvas, .lettering { position: absolute; inset: 0; width: 100%; height: 100%; }
 .stage canvas { touch-action: none; }
@@ -66,4 +78,13 @@ footer .icon[aria-pressed="true"] { color: #101c23; background: #ffc531; }
   .figures b { font-size: 0.95rem; }
   .scoreboard { column-gap: 0.6rem; margin-left: 0; }
   .adjuster { flex-basis: 16rem; }
+}
+
+/* With its headings on their sides, a report of five obstacles fits across a phone. */
+@media (max-width: 760px) {
+  .log, .report { padding: 0.75rem; }
+  .log .stack, .report .stack { --gap: 0.5rem; }
+  .report th, .report td { padding-inline: 0.15rem; white-space: normal; font-size: 0.8rem; }
+  .report th:first-child { width: 5.25rem; }
+  .report thead th:not(:first-child) > * { display: inline-block; writing-mode: vertical-rl; rotate: 180deg; white-space: nowrap; }
 }

@@ -6,6 +6,7 @@ import ./help { Help }
 import ./scoreboard { BreedPicker, Scoreboard }
 import ./stage { Stage }
 import ./toolbar { Toolbar, commands, perform }
+import ./trial_log
 
 var shows_help = false
 var keys = shortcuts.Listener()
@@ -24,6 +25,7 @@ view Page() {
     <Stage/>
     <Toolbar/>
     if @shows_help { <Help on.close={@shows_help = false}/> }
+    <trial_log.Dialogs/>
     <toasts.ToastList/>
     <tooltips.Tooltips/>
   </main>

@@ -144,9 +144,14 @@ pub fn undo_last() {
   game.refit(earlier)
 }
 
-pub fn fit_answer() {
+pub fn fit_answer() { fit(Setup { track: game.order.answer, feed: :full }) }
+
+pub fn fit(setup: Setup) {
   @selected_id = none
-  change((edit changed) => changed = Setup { track: game.order.answer, feed: :full })
+
+  // The same obstacles under other ids would make a step to undo in which nothing changes.
+  if setup.feed == game.setup.feed and setup.track.in_order() == @track.in_order() { return }
+  change((edit changed) => changed = setup)
 }
 
 pub fn choose(breed: Breed) {

@@ -4,7 +4,9 @@ import widgets/shortcuts
 import ./bench
 import ./game
 import ./ledger { box_count, tolerance_degrees }
+import ./logbook { most_lines }
 import ./orders { pass_mark }
+import ./report { toys_a_pose, trial_size }
 import ./toolbar { commands }
 
 pub view Help(on.close) {
@@ -24,6 +26,38 @@ pub view Help(on.close) {
         <br/>
         "★★★ all {box_count} within {game.order.par} seconds"
       </p>
+      <details>
+        <summary>"The feed, trials and the log"</summary>
+        <p>
+          "The "
+          <b>"feed"</b>
+          " is the least time between the wheel's taking one toy and the next. "
+          "At Full it doesn't wait, and toys may crowd each other. "
+          "A track and its feed make a "
+          <b>"setup"</b>
+          ", and each feed has its own figures on the cards."
+        </p>
+        <p>
+          "A "
+          <b>"trial"</b>
+          " tries your setup out of sight on {trial_size} toys, {toys_a_pose} in each pose, while you play on. "
+          "Its report says what became of each pose, and gives the "
+          <b>"rate"</b>
+          ": correct toys a minute, by the factory's clock. "
+          "Toys that no card would count, as when they jam in a queue, have fallen elsewhere. "
+          "The same setup always gets the same report. You can cancel a trial, and it earns no stars."
+        </p>
+        <p>
+          "Each breed's "
+          <b>"log"</b>
+          " keeps its last {most_lines} trials. A line opens its report, and “Fit this” brings back its setup. "
+          "A trial is " <b>"clean"</b> " if it has a correct toy and no wrong one. "
+          "The clean trial with the highest rate is the "
+          <b>"record"</b>
+          ", and on a tie the earlier stands. "
+          "It stays at the top of the log, and shows by the breed's stars."
+        </p>
+      </details>
       <details>
         <summary>"Ask the foreman"</summary>
         <p>{game.order.hint}</p>

@@ -1,5 +1,5 @@
 // Helpers for tests that open the page and look at its picture.
-import test_tabs { BrowserTab, becomes_true, css, open_blank_tab, wait }
+import test_tabs { BrowserTab, becomes_true, css, open_blank_tab, open_tab, wait }
 import ./geometry { Vec, vec }
 
 pub fn open_factory() -> BrowserTab {
@@ -91,4 +91,12 @@ pub fn run_trial(tab: BrowserTab) {
   tab.press("r")
   expect tab.is_disabled("Trial")
   finish_trial(tab)
+}
+
+// Dumpling, with the foreman's track. With no GPU the factory stands still, but trials run.
+pub fn open_dumpling() -> BrowserTab {
+  tab = open_tab("/")
+  tab.click(css(".breeds button", showing: "Dumpling"))
+  fit_foremans_track(tab)
+  tab
 }

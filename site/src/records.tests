@@ -108,7 +108,7 @@ test "each breed's feed reaches another tab, clears its Undo, and outlasts a rel
   expect shown_feed(tab) == "Feed: 5 s"
 }
 
-test "stars and tracks that were saved before there were feeds open at Full" {
+test "stars and tracks that were saved before there were feeds open at Full, with empty logs" {
   set_time_limit(10m)
   tab = open_factory()
   tab.store(:local, "records", `{"stars_by_breed":{"clubtail":1,"bighead":3}}`)
@@ -125,5 +125,8 @@ test "stars and tracks that were saved before there were feeds open at Full" {
   ] {
     tab.click(breed)
     expect shown_track(tab) == [fitted] and shown_feed(tab) == "Feed: Full"
+    tab.click("Log")
+    expect tab.count(css(".log .muted")) == 2 and tab.count(css(".log li")) == 0
+    tab.click("Close")
   }
 }

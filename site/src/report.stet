@@ -2,8 +2,8 @@
 import json { Json }
 import ./body { Pose }
 import ./breeds { Breed }
-import ./setup { Feed }
-import ./track { Obstacle }
+import ./setup { Feed, Setup }
+import ./track { Obstacle, Track }
 
 pub const toys_a_pose = 25
 pub const trial_size = 100
@@ -27,7 +27,13 @@ pub fn Tally.new(fates: [Fate], obstacle_count: Size) -> Tally {
     fallen == fates.count(fate => fate == :fell_at(turn))
   }
 
-  var tally = Tally { correct: 0, wrong: 0, fell_at: List.filled(obstacle_count, 0), fell_elsewhere: 0 }
+  var tally = Tally {
+    correct: 0,
+    wrong: 0,
+    fell_at: List.filled(obstacle_count, 0),
+    fell_elsewhere: 0,
+  }
+
   for fate in fates {
     match fate {
       :correct => tally.correct += 1
@@ -49,7 +55,8 @@ pub data Report {
   rows: List<Tally>,
   milliseconds: u32,
 }
-  where milliseconds > 0 and rows.size == 4
+  where milliseconds > 0
+    and rows.size == 4
     and rows.all(row => row.toys() == toys_a_pose and row.fell_at.size == obstacles.size)
 
 pub Tally is Json
@@ -79,13 +86,17 @@ pub fn Report.rate(self) -> Int {
 
 pub fn Report.shown_rate(self) -> Text { "{@rate() / 10}.{@rate() % 10}" }
 
-pub fn Report.summary(self) -> Text { "{@correct()} correct, {@wrong()} wrong, {@shown_rate()} a minute" }
+pub fn Report.summary(self) -> Text {
+  "{@correct()} correct, {@wrong()} wrong, {@shown_rate()} a minute"
+}
 
 pub fn Report.is_clean(self) -> Bool {
   claim result == (@rows.any(row => row.correct > 0) and @rows.all(row => row.wrong == 0))
 
   @correct() > 0 and @wrong() == 0
 }
+
+pub fn Report.setup(self) -> Setup { Setup { track: Track(@obstacles), feed: @feed } }
 
 pub fn Report.has_setup_of(self, other: Report) -> Bool {
   @obstacles == other.obstacles and @feed == other.feed

@@ -13,7 +13,9 @@ pub view BreedPicker() {
       <button aria-pressed={game.breed == breed} on.click={bench.choose(breed)}>
         <span class="name">"{order_for(breed).title} "</span>
         <span class="stars">{records.star_row(records.stars_of(breed))}</span>
-        if trials.record_of(breed) is some(best) { <span class="record">" {best.report.shown_rate()}/min"</span> }
+        if trials.record_of(breed) is some(best) {
+          <span class="record">" {best.report.shown_rate()}/min"</span>
+        }
       </button>
     }
   </div>

@@ -8,6 +8,7 @@ import ./orders { order_for }
 import ./report { trial_size }
 import ./setup { Feed }
 import ./track { Kind }
+import ./trial_log
 import ./trials
 
 pub type Action =
@@ -20,6 +21,7 @@ pub type Action =
   | step_feed(Int)
   | run_trial
   | cancel_trial
+  | open_log
   | undo
   | flick
   | pause
@@ -42,6 +44,7 @@ pub const commands: List<Command<Action>> = [
   Command { id: :step_feed(-1), label: "Feed faster", keys: "shift+g" },
   Command { id: :run_trial, label: "Run a trial", keys: "r" },
   Command { id: :cancel_trial, label: "Cancel the trial", keys: "shift+r" },
+  Command { id: :open_log, label: "Open the log", keys: "l" },
   Command { id: :undo, label: "Undo", keys: "mod+z" },
   Command { id: :flick, label: "Flick the leading toy", keys: "t" },
   Command { id: :pause, label: "Pause", keys: "p" },
@@ -59,6 +62,7 @@ pub fn perform(chosen: Action) {
     :step_feed(steps) => bench.set_feed(game.setup.feed.stepped(steps))
     :run_trial => trials.run(game.breed, game.setup)
     :cancel_trial => trials.cancel()
+    :open_log => trial_log.open()
     :undo => bench.undo_last()
     :flick => game.flick_leader()
     :pause => game.toggle_pause()
@@ -101,6 +105,7 @@ pub view Toolbar() {
       >
         "Trial"
       </button>
+      <button class="ghost" on.click={trial_log.open()}>"Log"</button>
       <TrialProgress/>
     </div>
     <div class="row end">
@@ -138,7 +143,8 @@ pub view Toolbar() {
   </footer>
 }
 
-// It's a menu, since a select would keep the game's keys for itself, for as long as it had the focus.
+// It's a menu, since a select would keep the game's keys for itself, for as long as it had the
+// focus.
 view FeedPicker() {
   <menus.Menu class="feed" popup_label="Feed" data-tip="The least time from one toy to the next">
     view label() { "Feed: {game.setup.feed.label}" }
@@ -152,6 +158,7 @@ view FeedPicker() {
 
 view TrialProgress() {
   progress = trials.progress else return
+
   <div class="trial">
     "Trying {order_for(progress.breed).title}"
     <progress aria-label="Trial's progress" max={trial_size} value={progress.toys}></progress>

@@ -9,6 +9,7 @@ import ./orders { order_for }
 import ./report { Report, trial_size }
 import ./setup { Setup }
 import ./trial { Trial }
+import ./trial_log
 
 // Progress is shown each time that this many more toys have met their fates.
 const toys_a_turn = 2
@@ -50,6 +51,14 @@ fn note(found: Report) {
 
   entry = Entry.after(@entries, page.uuid(), u64(max(Clock.now().ms(), 0)), found)
   @saved.set(entry.id, entry)
-  cheer = if record_of(found.breed) == entry { " That's a record!" } else { "" }
-  toasts.show("{order_for(found.breed).title}'s trial: {found.summary()}.{cheer}")
+  announce(found, record_of(found.breed) == entry)
+}
+
+// Play goes on, so the report is only offered.
+action announce(found: Report, is_record: Bool) {
+  restart if running
+
+  cheer = if is_record { " That's a record!" } else { "" }
+  news = "{order_for(found.breed).title}'s trial: {found.summary()}.{cheer}"
+  if await toasts.show_with_button(news, "Report") { trial_log.open_report(found) }
 }

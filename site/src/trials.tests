@@ -1,18 +1,9 @@
-import test_tabs { BrowserTab, css, open_tab, wait }
+import test_tabs { css, wait }
 import ./looking {
-  finish_trial, fit_foremans_track, open_factory, pick_feed, run_trial, shown_feed, shown_track,
-  skip,
+  finish_trial, open_dumpling, open_factory, pick_feed, run_trial, shown_feed, shown_track, skip,
 }
 
 with test_tabs
-
-// Dumpling, with the foreman's track. With no GPU the factory stands still, but trials run.
-fn open_dumpling() -> BrowserTab {
-  tab = open_tab("/")
-  tab.click(css(".breeds button", showing: "Dumpling"))
-  fit_foremans_track(tab)
-  tab
-}
 
 test "a trial shows its progress, and a clean one's rate shows by the stars, which it doesn't earn" {
   set_time_limit(10m)
