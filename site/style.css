@@ -29,7 +29,7 @@ h1 span { display: inline-block; color: #ffc531; rotate: -10deg; }
 .kind-wiper { stroke: #ffd23f; }
 
 /* Its size doesn't depend on what's in it, or the picture would jump in the middle of a drag. */
-.adjuster { display: flex; flex: 1 1 20rem; min-width: 0; align-items: center; gap: 0.75rem; height: 2.5rem; line-height: 1.2; }
+.adjuster { display: flex; flex: 99 1 20rem; min-width: 0; align-items: center; gap: 0.75rem; height: 2.5rem; line-height: 1.2; }
 .adjuster label { display: flex; flex: 0 1 20rem; min-width: 0; align-items: center; gap: 0.75rem; }
 .adjuster input { flex: 1; min-width: 0; }
 .adjuster output { white-space: nowrap; font-variant-numeric: tabular-nums; }
@@ -37,7 +37,8 @@ footer { position: relative; }
 footer .feed { min-width: 7rem; }
 .trial { position: absolute; bottom: calc(100% + 0.5rem); left: 0.5rem; display: flex; align-items: center; gap: 0.75rem; padding: 0.35rem 0.35rem 0.35rem 0.75rem; border-radius: 0.5rem; background: #101c23; white-space: nowrap; }
 .trial progress { width: 8rem; }
-footer .row { --gap: 0.25rem; }
+footer .controls { --gap: 0.25rem; flex: 1 1 auto; }
+.zoom > * { position: static; }
 footer .icon[aria-pressed="true"] { color: #101c23; background: #ffc531; }
 .toasts { --toasts-inset: auto 1rem 7rem auto; }
 
@@ -78,6 +79,9 @@ footer .icon[aria-pressed="true"] { color: #101c23; background: #ffc531; }
   .figures b { font-size: 0.95rem; }
   .scoreboard { column-gap: 0.6rem; margin-left: 0; }
   .adjuster { flex-basis: 16rem; }
+  footer .controls { --gap: 0.15rem; }
+  footer button:not(.icon, .zoom *) { padding-inline: 0.4rem; }
+  footer .feed { min-width: 5.25rem; }
 }
 
 /* With its headings on their sides, a report of five obstacles fits across a phone. */

@@ -181,7 +181,7 @@ test "a click on a toy flicks it into the air, and cuts nothing" {
   drag(tab, (314.0, 242.0), (314.0, 242.0))
   wait(180ms)
   redraw(tab)
-  expect hue_at(tab, 326.0, 214.0) == :blue and card_titles(tab) == ["Wiper 22 mm"]
+  expect hue_at(tab, 324.0, 215.0) == :blue and card_titles(tab) == ["Wiper 22 mm"]
 }
 
 test "toys are seen all the way round, and a balloon lifts each box past the dial" {

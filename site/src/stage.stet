@@ -101,11 +101,17 @@ pub view Stage() {
       on.pointerleave={bench.leave()}
     ></canvas>
     if @has_gpu == true { <Lettering shown={@shown}/> }
+    if @has_gpu == false { <p>"This page needs WebGPU."</p> }
+  </div>
+}
+
+// These go in the toolbar, since anywhere over the picture they'd cover some of the machine.
+pub view ZoomButtons() {
+  <div class="zoom">
     <buttons.Buttons
       can_zoom_in={@viewpoint.zoom.scale < closest}
       can_zoom_out={@viewpoint.zoom.scale > 1.0}
       on.zoom={@viewpoint.zoom_by(value)}
     />
-    if @has_gpu == false { <p>"This page needs WebGPU."</p> }
   </div>
 }

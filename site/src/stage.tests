@@ -83,3 +83,18 @@ test "wherever a pinch begins, the factory goes on as it would have" {
     List.filled_by(14, i => (200.0 + F64(i) * 40.0, 242.0)) + [(120.0, 150.0), (420.0, 150.0)]
   expect figures_after_pinching([]) == figures_after_pinching(places)
 }
+
+test "the zoom buttons are clear of the picture, and every control is in the window" {
+  set_time_limit(10m)
+  tab = open_factory()
+  for (width, height) in [(1000, 660), (1366, 768), (360, 640), (740, 360)] {
+    tab.resize(width, height)
+    wait(50ms)
+    canvas = tab.bounding_box(css("canvas"))
+    for label in ["Zoom in", "Zoom out", "Show all", "Trial", "Log", "New batch"] {
+      button = tab.bounding_box(label)
+      expect canvas.y + canvas.height <= button.y and button.y + button.height <= F64(height)
+      expect 0.0 <= button.x and button.x + button.width <= F64(width)
+    }
+  }
+}

@@ -7,6 +7,7 @@ import ./game
 import ./orders { order_for }
 import ./report { trial_size }
 import ./setup { Feed }
+import ./stage { ZoomButtons }
 import ./track { Kind }
 import ./trial_log
 import ./trials
@@ -85,6 +86,7 @@ table profile(kind: Kind) -> Literal {
 
 pub view Toolbar() {
   <footer>
+    <ZoomButtons/>
     <div class="segmented" role="group" aria-label="Tool">
       for kind in Kind.all {
         <button aria-pressed={bench.tool == kind} on.click={bench.pick_up(kind)}>
@@ -96,7 +98,7 @@ pub view Toolbar() {
       }
     </div>
     <Adjuster/>
-    <div class="row">
+    <div class="row controls">
       <FeedPicker/>
       <button
         data-tip="Try this setup on {trial_size} toys"
@@ -107,10 +109,8 @@ pub view Toolbar() {
       </button>
       <button class="ghost" on.click={trial_log.open()}>"Log"</button>
       <TrialProgress/>
-    </div>
-    <div class="row end">
       <button
-        class="ghost icon"
+        class="ghost icon end"
         aria-label="Undo"
         data-tip="Undo"
         disabled={not bench.can_undo}
