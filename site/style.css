@@ -65,6 +65,7 @@ footer .icon[aria-pressed="true"] { color: #101c23; background: #ffc531; }
 .lettering text { dominant-baseline: central; text-rendering: geometricPrecision; }
 .lettering .title { fill: #1b222b; font-size: 8.5px; }
 .lettering .count { fill: white; font-size: 7.5px; }
+.lettering .captions { fill: #1b222b; font-size: 7px; letter-spacing: -0.15px; }
 .lettering .readout { fill: #ffe2a0; font-size: 7px; }
 .lettering .chalk { fill: #e3f1ff; font-size: 9.5px; }
 .lettering .chalk.small { font-size: 7.5px; font-weight: 500; }

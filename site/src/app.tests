@@ -40,6 +40,8 @@ test "the wiper's card says which poses it passed" {
   expect hue_at(tab, 420.0, 211.0) == :yellow  // The wiper's pivot.
   expect hue_at(tab, 460.0, 144.0) == :green and hue_at(tab, 460.0, 194.0) == :red  // Its bars.
   expect hue_at(tab, 395.0, 142.0) == :green  // The marching toy that heads the first row.
+  expect tab.texts(css(".captions text"))
+    == ["Backward", "On back,", "head first", "On back,", "tail first"]
 }
 
 test "the room has a poster, and a window with a sky in it" {

@@ -2,7 +2,7 @@
 // that's divided among the outcomes. The GPU draws the cards, and the page writes on them.
 import ./body { Pose }
 import ./gauges { Gauge, Outcome }
-import ./geometry { Rect, vec }
+import ./geometry { Rect, Vec, vec }
 import ./track { Obstacle }
 
 pub const top = 121.0
@@ -22,6 +22,19 @@ pub fn bounds(obstacle: Obstacle) -> Rect {
 // The y of the middle of a pose's row.
 pub fn row_of(pose: Pose) -> F64 {
   top + title_height + 1.0 + (F64(Int(pose)) + 0.5) * row_height
+}
+
+// The middle of what heads a pose's row.
+pub fn heading_of(obstacle: Obstacle, pose: Pose) -> Vec {
+  vec(bounds(obstacle).left + 19.0, row_of(pose))
+}
+
+// The lines that name a pose. Marching has a picture instead, but the others look alike that small.
+pub table caption(pose: Pose) -> List<Text> {
+  :marching        => []
+  :backward        => ["Backward"]
+  :back_head_first => ["On back,", "head first"]
+  :back_tail_first => ["On back,", "tail first"]
 }
 
 pub data Bar { outcome: Outcome, bounds: Rect, words: Text }

@@ -22,6 +22,7 @@ pub view Lettering(shown: Rect) {
     for id, obstacle in @obstacles key id {
       <Card obstacle={obstacle} gauge={@gauges.of(obstacle, @feed)}/>
     }
+    for id, obstacle in @obstacles key id { <Captions obstacle={obstacle}/> }
     <text class="chalk" x={blueprint.center.x} y={blueprint.center.y - 33.0}>
       "Ship this way →"
     </text>
@@ -50,6 +51,18 @@ view Card(obstacle: Obstacle, gauge: Gauge) {
           <text class="count" x={bar.bounds.center().x} y={bar.bounds.center().y}>{bar.words}</text>
         }
       </g>
+    }
+  </g>
+}
+
+// A screen reader has the poses from the card's own rows.
+view Captions(obstacle: Obstacle) {
+  <g class="captions" aria-hidden="true">
+    for pose in Pose.all {
+      (at, lines) = (cards.heading_of(obstacle, pose), cards.caption(pose))
+      for i, line in lines key i {
+        <text x={at.x} y={at.y + (F64(i) - F64(lines.size - 1) / 2.0) * 6.8}>{line}</text>
+      }
     }
   </g>
 }

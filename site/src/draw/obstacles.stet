@@ -36,13 +36,12 @@ pub fn parts(factory: Factory, selected: Obstacle?, preview: Obstacle?) -> List<
   all
 }
 
-// The little toy that heads each row of each card. The pose that's wanted is green.
+// The little green toy that heads each card's row for the pose that's wanted.
 pub fn icons(factory: Factory) -> List<Figure> {
-  factory.track.in_order().flat_map(obstacle => Pose.all.map(pose => {
-    at = vec(cards.bounds(obstacle).left + 19.0, cards.row_of(pose))
-    color = srgb(if pose == :marching { 0x6fcf4a } else { 0xa9b8ca })
-    Figure.centered(at, Body.posed(pose, at), outline_of(factory.breed), color, 0.53)
-  }))
+  factory.track.in_order().map(obstacle => {
+    at = cards.heading_of(obstacle, :marching)
+    Figure.centered(at, Body.posed(:marching, at), outline_of(factory.breed), srgb(0x6fcf4a), 0.53)
+  })
 }
 
 fn hardware(obstacle: Obstacle, gauge: Gauge, factory: Factory) -> List<Piece> {
