@@ -23,10 +23,10 @@ h1 span { display: inline-block; color: #ffc531; rotate: -10deg; }
 .score p:first-child b { color: #7fe08f; }
 .score p:last-child b { min-width: 3ch; }
 
-.profile { width: 20px; height: 20px; fill: none; stroke-width: 3; stroke-linecap: round; stroke-linejoin: round; }
-.kind-ledge { stroke: #7cc4ff; }
-.kind-notch { stroke: #ff9ecb; }
-.kind-wiper { stroke: #ffd23f; }
+.profile { width: 20px; height: 20px; fill: none; stroke: var(--kind); stroke-width: 3; stroke-linecap: round; stroke-linejoin: round; }
+.kind-ledge { --kind: #7cc4ff; }
+.kind-notch { --kind: #ff9ecb; }
+.kind-wiper { --kind: #ffd23f; }
 
 /* Its size doesn't depend on what's in it, or the picture would jump in the middle of a drag. */
 .adjuster { display: flex; flex: 99 1 20rem; min-width: 0; align-items: center; gap: 0.75rem; height: 2.5rem; line-height: 1.2; }
@@ -72,6 +72,27 @@ footer .icon[aria-pressed="true"] { color: #101c23; background: #ffc531; }
 .lettering .cue { fill: #1b222b; }
 .lettering .cue path { fill: #ff9ecb; stroke: #ff9ecb; stroke-width: 4; stroke-linejoin: round; }
 
+/* On an upright screen the picture takes only the height that it needs, and the cards get the rest. */
+.board { display: none; }
+@media (max-aspect-ratio: 4/5) {
+  main { grid-template-rows: auto auto minmax(0, 1fr) auto; }
+  .stage { aspect-ratio: 800 / 432; }
+  .board { display: grid; }
+}
+.board { grid: auto repeat(4, 1fr) / 5.8em; grid-auto-columns: minmax(0, 1fr); column-gap: 0.25em; padding: 0.4em; overflow-y: auto; background: #1d3a44; color: #f7ecd2; font-size: clamp(0.75rem, 3.3vw, 1.1rem); font-weight: 700; line-height: 1.2; }
+.board > p { grid-area: 1 / 1 / -1 / span 2; margin: auto; text-align: center; font-weight: 400; }
+.board > div { display: grid; grid-row: 1 / -1; grid-template-rows: subgrid; }
+.poses { align-items: center; }
+.legend { color: #9db2bd; font-weight: 400; line-height: 1.1; }
+.large-card { border-radius: 0.4em; background: #f7ecd2; }
+.large-card .label { display: flex; flex-wrap: wrap; place-content: center; column-gap: 0.3em; border-radius: 0.4em; background: var(--kind); color: #1b222b; }
+.bars { display: flex; flex-wrap: wrap; align-content: center; gap: 1px; padding: 1px 2px; }
+.bars + .bars { border-top: 1px solid #1b222b22; }
+.bars span { padding: 1px; border-radius: 0.3em; color: white; text-align: center; }
+.outcome-passed { background: #1f8a4c; }
+.outcome-flipped { background: #2f6fd0; }
+.outcome-fell { background: #c63d2b; }
+
 @media (max-width: 640px), (max-height: 480px) {
   header, footer { gap: 0.15rem 0.6rem; padding: 0.25rem 0.5rem; font-size: 0.8rem; }
   h1 { font-size: 1.05rem; }
@@ -83,6 +104,8 @@ footer .icon[aria-pressed="true"] { color: #101c23; background: #ffc531; }
   footer .controls { --gap: 0.15rem; }
   footer button:not(.icon, .zoom *) { padding-inline: 0.4rem; }
   footer .feed { min-width: 5.25rem; }
+  .controls .icon { flex: 1 1 1.75rem; min-width: 0; max-width: 2.75rem; padding: 0; }
+  .toasts { --toasts-inset: 0.5rem 0.5rem auto auto; }
 }
 
 /* With its headings on their sides, a report of five obstacles fits across a phone. */

@@ -2,6 +2,7 @@
 import widgets/shortcuts
 import widgets/toasts
 import widgets/tooltips
+import ./card_board { CardBoard }
 import ./help { Help }
 import ./scoreboard { BreedPicker, Scoreboard }
 import ./stage { Stage }
@@ -23,6 +24,7 @@ view Page() {
       <div class="scoreboard"><Scoreboard/></div>
     </header>
     <Stage/>
+    <CardBoard/>
     <Toolbar/>
     if @shows_help { <Help on.close={@shows_help = false}/> }
     <trial_log.Dialogs/>

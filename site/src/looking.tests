@@ -2,9 +2,10 @@
 import test_tabs { BrowserTab, becomes_true, css, open_blank_tab, open_tab, wait }
 import ./geometry { Vec, vec }
 
-pub fn open_factory() -> BrowserTab {
+pub fn open_factory(has_touch: Bool = false) -> BrowserTab {
   tab = open_blank_tab()
   tab.add_gpu()
+  if has_touch { tab.add_touch_screen() }
   tab.resize(1000, 660)
   tab.set_gpu_drawing(false)
   tab.visit("/")
