@@ -108,6 +108,16 @@ footer .icon[aria-pressed="true"] { color: #101c23; background: #ffc531; }
   .toasts { --toasts-inset: 0.5rem 0.5rem auto auto; }
 }
 
+/* A phone on its side has no height for two rows of tools, so they stand beside the picture. */
+@media (max-height: 480px) and (min-aspect-ratio: 3/2) {
+  main { grid-template: auto minmax(0, 1fr) / minmax(0, 1fr) 15.5rem; }
+  main > header { grid-column: 1 / -1; }
+  main > footer { position: static; align-content: start; overflow-y: auto; }
+  .adjuster { gap: 0.25rem; height: 3rem; }
+  .controls .icon { flex-basis: 2.75rem; }
+  .trial { bottom: 0.5rem; }
+}
+
 /* With its headings on their sides, a report of five obstacles fits across a phone. */
 @media (max-width: 760px) {
   .log, .report { padding: 0.75rem; }

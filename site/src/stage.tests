@@ -93,7 +93,8 @@ test "the zoom buttons are clear of the picture, and every control is in the win
     canvas = tab.bounding_box(css("canvas"))
     for label in ["Zoom in", "Zoom out", "Show all", "Trial", "Log", "New batch"] {
       button = tab.bounding_box(label)
-      expect canvas.y + canvas.height <= button.y and button.y + button.height <= F64(height)
+      expect canvas.y + canvas.height <= button.y or canvas.x + canvas.width <= button.x
+      expect button.y + button.height <= F64(height)
       expect 0.0 <= button.x and button.x + button.width <= F64(width)
     }
   }
