@@ -51,10 +51,10 @@ spec fn is_record_of(boxed: Boxed, body: Body) -> Bool {
 }
 
 // Ten degrees are between these, in radians. They don't come from the ledger, so as to check it.
-const under_tolerance = 0.1745
-const over_tolerance = 0.1746
+pub const under_tolerance = 0.1745
+pub const over_tolerance = 0.1746
 
-spec fn marches_within(body: Body, radians: F64) -> Bool {
+pub spec fn marches_within(body: Body, radians: F64) -> Bool {
   not body.is_mirrored and -radians <= body.angle <= radians
 }
 
@@ -143,6 +143,16 @@ spec fn is_newly_boxed(before: Factory, after: Factory, id: ToyId) -> Bool {
   before.ledger.places[id] != :box and after.ledger.places[id] == :box
 }
 
+spec fn is_newly_taken(before: Factory, after: Factory, id: ToyId) -> Bool {
+  before.ledger.places[id] != :feeder and after.ledger.places[id] == :feeder
+}
+
+// This doesn't go by the feeds' table, so as to check it. After Full, they count up from 2.5 s.
+spec fn has_waited(factory: Factory, time: F64) -> Bool {
+  last = factory.taken_at else return true
+  factory.feed == :full or time - last >= 2.0 + F64(Int(factory.feed)) / 2.0
+}
+
 pub fn Factory.step(edit self) {
   spec before = old self
 
@@ -186,19 +196,35 @@ pub fn Factory.step(edit self) {
   claim if before.ships_at is not none and @ships_at is none { Factory.begin_batch called }
 
   // The machine never changes what the player has built.
-  claim identical(@track, before.track)
+  claim identical((@track, @feed), (before.track, before.feed))
+
+  // The wheel only takes a toy once the feed's time has passed since it took the last.
+  claim if any id in 0..toy_count { is_newly_taken(before, self, id) } {
+    identical(@taken_at, some(@time)) and has_waited(before, @time)
+  } else {
+    identical(@taken_at, before.taken_at)
+  }
 
   starts = @toys.map(toy => toy.body.at.x)
   @shake_track()
   @simulate(:pile, hopper.glass, step_seconds)
   @simulate(:belt, way_back.belt, step_seconds)
   @guide_toys(starts)
+  spec guided = self
   @load_wheel()
+  spec loaded = self
+  prove every id in 0..toy_count {
+    is_newly_taken(before, self, id) == is_newly_taken(guided, self, id)
+  }
+
   proof ledger.score_gained(before.ledger, @ledger)
 
   // A shelf can't leave in the step that fills it.
   prove not (@time > @time + display_seconds + shelf.shipping_seconds)
   if @ships_at is some(time) and @time > time + shelf.shipping_seconds { @begin_batch() }
+  prove every id in 0..toy_count {
+    is_newly_taken(before, self, id) == is_newly_taken(before, loaded, id)
+  }
 }
 
 fn Factory.shake_track(edit self) {
@@ -240,10 +266,17 @@ fn Factory.send(edit self, id: ToyId, to: Place) {
 // allows.
 fn Factory.load_wheel(edit self) {
   claim identical((@ledger.boxes, @ships_at, @time), (old @ledger.boxes, old @ships_at, old @time))
-  claim identical(@track, old @track)
+  claim identical((@track, @feed), (old @track, old @feed))
+  claim if any id in 0..toy_count { is_newly_taken(old self, self, id) } {
+    identical(@taken_at, some(@time)) and has_waited(old self, @time)
+  } else {
+    identical(@taken_at, old @taken_at)
+  }
+
   claim every id in 0..toy_count {
     identical(@toys[id].body, old @toys[id].body)
       and (@ledger.places[id] == :box) == (old @ledger.places[id] == :box)
+      and (old @ledger.places[id] == :pile or @ledger.places[id] == old @ledger.places[id])
   }
 
   if @ledger.places.has(:feeder) or not @feed.is_due(@taken_at, @time) { return }
@@ -365,6 +398,7 @@ fn Factory.begin_batch(edit self) {
   claim @ledger.boxes.is_empty() and @ledger.correct == 0
   claim @ships_at is none and identical((@began_at, @time), (old @time, old @time))
   claim identical((@track, @gauges), (old @track, old @gauges))
+  claim identical((@feed, @taken_at), (old @feed, old @taken_at))
   claim every id in 0..toy_count {
     if old @ledger.places[id] == :box {
       @ledger.places[id] == :pile and hopper.is_in_duct(@toys[id].body)

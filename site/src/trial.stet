@@ -3,7 +3,7 @@
 import random
 import ./body { Body, Pose }
 import ./breeds { Breed, outline_of }
-import ./factory { exit, shake_deck }
+import ./factory { exit, marches_within, over_tolerance, shake_deck, under_tolerance }
 import ./gauges { Gauges }
 import ./hopper { Dealer }
 import ./ledger { is_right_side_up }
@@ -39,6 +39,18 @@ pub type Trial {
   taken_at: F64? = none,
 }
   claim @toys.size == trial_size and @stages.size == trial_size
+  // A toy's fate agrees with its simulated body, which stays as it was when it met that fate.
+  claim every id, stage in @stages {
+    if stage is :done(fate) { is_fate_of(fate, @toys[id].body) }
+  }
+
+spec fn is_fate_of(fate: Fate, body: Body) -> Bool {
+  match fate {
+    :correct => body.at.x >= exit and marches_within(body, over_tolerance)
+    :wrong => body.at.x >= exit and not marches_within(body, under_tolerance)
+    :fell_at(_) | :fell_elsewhere => not (body.at.x >= exit)
+  }
+}
 
 pub fn Trial.new(breed: Breed, setup: Setup) -> Trial {
   Trial {
@@ -61,15 +73,53 @@ pub fn Trial.run_until(edit self, progress: Int) {
 }
 
 fn Trial.step(edit self) {
+  claim identical((@breed, @track, @feed), (old @breed, old @track, old @feed))
+
+  // A toy meets one fate, and is then left alone.
+  claim every id, stage in old @stages {
+    if stage is :done(_) { @stages[id] == stage and identical(@toys[id], old @toys[id]) }
+  }
+
+  // It's judged in the very step that takes it to the exit.
+  claim every id, stage in old @stages {
+    if stage == :on_track and @toys[id].body.at.x >= exit {
+      @stages[id] is :done(:correct | :wrong)
+    }
+  }
+
   @load_wheel()
   ids = @marching()
   var bodies = ids.map(id => @toys[id].body)
   shake_deck(edit bodies, @breed, @track, edit @time)
-  for i, id in ids { @follow(id, bodies[i]) }
+  spec loaded = self
+  for i, id in ids {
+    invariant identical((@breed, @track, @feed), (loaded.breed, loaded.track, loaded.feed))
+    invariant every other in 0..trial_size {
+      if ids[..i].has(other) { is_followed(self, other) } else { is_untouched(loaded, self, other) }
+    }
+
+    @follow(id, bodies[i])
+  }
+
   @unload_wheel()
 }
 
+spec fn is_untouched(before: Trial, after: Trial, id: Int) -> Bool {
+  identical((after.stages[id], after.toys[id]), (before.stages[id], before.toys[id]))
+}
+
+// Whether a toy that was on the track has been judged, if it has reached the exit.
+spec fn is_followed(trial: Trial, id: Int) -> Bool {
+  trial.stages[id] is :done(_)
+    or trial.stages[id] == :on_track and not (trial.toys[id].body.at.x >= exit)
+}
+
 fn Trial.marching(self) -> List<Int> {
+  claim every id: Int { result.has(id) == (@stages.get(id) == :on_track) }
+  claim every later in 0..result.size {
+    every earlier in 0..later { result[earlier] < result[later] }
+  }
+
   var ids = List<Int>()
   for id, stage in @stages {
     if stage is :on_track { ids.push(id) }
@@ -93,6 +143,11 @@ fn Trial.unload_wheel(edit self) {
 
 // The deck has moved a toy, which is now this body.
 fn Trial.follow(edit self, id: Int, body: Body) {
+  proved require @stages.get(id) == :on_track
+  claim identical((@breed, @track, @feed), (old @breed, old @track, old @feed))
+  claim is_followed(self, id)
+  claim every other in 0..trial_size { other == id or is_untouched(old self, self, other) }
+
   @gauges.follow(id, body, @toys[id].body.at.x, @track, @feed, @time)
   @toys[id].body = body
   @toys[id].note_headway(@time)
@@ -112,6 +167,8 @@ fn Trial.fall_of(self, id: Int) -> Fate {
 
 // The fates so far of the toys that were fed in this pose.
 fn Trial.fates_of(self, pose: Pose) -> List<Fate> {
+  claim every fate: Fate { result.count(met => met == fate) == @count_of(pose, fate) }
+
   var fates = List<Fate>()
   for id, stage in @stages {
     if poses[id] == pose and stage is :done(fate) { fates.push(fate) }
@@ -120,15 +177,34 @@ fn Trial.fates_of(self, pose: Pose) -> List<Fate> {
   fates
 }
 
+spec fn Trial.count_of(self, pose: Pose, fate: Fate) -> Int {
+  range_list(0, trial_size).count(id => poses[id] == pose and @stages[id] == :done(fate))
+}
+
+spec fn Trial.is_counted_in(self, row: Tally, pose: Pose) -> Bool {
+  row.correct == @count_of(pose, :correct)
+    and row.wrong == @count_of(pose, :wrong)
+    and every turn, fallen in row.fell_at { fallen == @count_of(pose, :fell_at(turn)) }
+}
+
+fn Trial.row(self, pose: Pose, obstacle_count: Size) -> Tally {
+  claim @is_counted_in(result, pose)
+
+  Tally(@fates_of(pose), obstacle_count)
+}
+
 pub fn Trial.report(self) -> Report {
   require @progress() == trial_size
+
+  // Each toy is in the row of the pose that it was fed in, and in the column of its fate.
+  claim every pose: Pose { @is_counted_in(result.row(pose), pose) }
 
   obstacles = @track.in_order()
   Report {
     breed: @breed,
     obstacles,
     feed: @feed,
-    rows: Pose.all.map(pose => Tally(@fates_of(pose), obstacles.size)),
+    rows: Pose.all.map(pose => @row(pose, obstacles.size)),
     milliseconds: u32((@time * 1000.0).round().to_int() else panic("the time is a number")),
   }
 }

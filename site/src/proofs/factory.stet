@@ -6,13 +6,14 @@ spec fn has_guided(before: Factory, after: Factory, starts: [F64], done: Int) ->
   require starts.size == toy_count
 
   due = departure_if_full(after)
-  identical((after.time, after.track), (before.time, before.track))
+  keeps_settings(before, after)
     and identical(after.ships_at, if before.ships_at is none { due } else { before.ships_at })
     and after.ledger.has_grown_from(before.ledger)
     and every id in 0..toy_count {
       (was, now) = (before.ledger.places[id], after.ledger.places[id])
       is_due = id < done and is_due_a_box(before, id, starts[id])
       (id < done or now == was)
+        and only_leaves_wheel(was, now)
         and (was != :track or is_judged_alike(after.toys[id].body, before.toys[id].body))
         and if is_due {
           now == :box or after.ledger.is_full()
@@ -32,7 +33,8 @@ spec fn has_guided_toy(before: Factory, after: Factory, id: ToyId, last_x: F64) 
   }
 
   spares_others
-    and identical((after.time, after.track), (before.time, before.track))
+    and only_leaves_wheel(was, now)
+    and keeps_settings(before, after)
     and after.ledger.has_grown_from(before.ledger)
     and (was != :track or is_judged_alike(after.toys[id].body, before.toys[id].body))
     and if is_due_a_box(before, id, last_x) {
@@ -41,6 +43,16 @@ spec fn has_guided_toy(before: Factory, after: Factory, id: ToyId, last_x: F64) 
       identical((after.ledger.boxes, after.ships_at), (before.ledger.boxes, before.ships_at))
         and (now == :box) == (was == :box)
     }
+}
+
+spec fn keeps_settings(before: Factory, after: Factory) -> Bool {
+  identical((after.time, after.track), (before.time, before.track))
+    and identical((after.feed, after.taken_at), (before.feed, before.taken_at))
+}
+
+// Guiding puts no toy on the wheel, and only takes one off it for the track.
+spec fn only_leaves_wheel(was: Place, now: Place) -> Bool {
+  if was == :feeder { now is :feeder | :track } else { now != :feeder }
 }
 
 spec fn departure_if_full(factory: Factory) -> F64? {
