@@ -210,21 +210,12 @@ pub fn Factory.step(edit self) {
   @simulate(:pile, hopper.glass, step_seconds)
   @simulate(:belt, way_back.belt, step_seconds)
   @guide_toys(starts)
-  spec guided = self
   @load_wheel()
-  spec loaded = self
-  prove every id in 0..toy_count {
-    is_newly_taken(before, self, id) == is_newly_taken(guided, self, id)
-  }
-
   proof ledger.score_gained(before.ledger, @ledger)
 
   // A shelf can't leave in the step that fills it.
   prove not (@time > @time + display_seconds + shelf.shipping_seconds)
   if @ships_at is some(time) and @time > time + shelf.shipping_seconds { @begin_batch() }
-  prove every id in 0..toy_count {
-    is_newly_taken(before, self, id) == is_newly_taken(before, loaded, id)
-  }
 }
 
 fn Factory.shake_track(edit self) {

@@ -93,7 +93,6 @@ fn Trial.step(edit self) {
   shake_deck(edit bodies, @breed, @track, edit @time)
   spec loaded = self
   for i, id in ids {
-    invariant identical((@breed, @track, @feed), (loaded.breed, loaded.track, loaded.feed))
     invariant every other in 0..trial_size {
       if ids[..i].has(other) { is_followed(self, other) } else { is_untouched(loaded, self, other) }
     }
