@@ -100,9 +100,10 @@ pub view Toolbar() {
     <Adjuster/>
     <div class="row controls">
       <FeedPicker/>
+      // It isn't `disabled`, which would lose a keyboard's place.
       <button
         data-tip="Try this setup on {trial_size} toys"
-        disabled={trials.progress is not none}
+        aria-disabled={trials.progress is not none}
         on.click={perform(:run_trial)}
       >
         "Trial"
