@@ -3,7 +3,7 @@ import random { Rng }
 import ./body { Body }
 import ./breeds { Breed, outline_of }
 import ./deck
-import ./gauges { Gauge, Gauges }
+import ./gauges { Bookmark, Gauge, Gauges }
 import ./geometry { Vec, vec }
 import ./hopper { Dealer }
 import ./ledger { Boxed, Ledger, Place, ToyId, toy_count }
@@ -118,15 +118,39 @@ pub fn Factory.leading_toy(self) -> ToyId? {
   coming.max_by(id => @toys[id].body.at.x)
 }
 
-// Tosses a toy in the air, with about enough spin to turn it over.
-pub fn Factory.flick(edit self, id: ToyId) {
+// A toy as it was just before it was flicked, at this time and on this track.
+pub type Flick { toy: ToyId, body: Body, bookmark: Bookmark, track: Track, time: F64 }
+
+// Tosses a toy in the air, with about enough spin to turn it over. If it's on the track, this
+// returns what `take_back` needs.
+pub fn Factory.flick(edit self, id: ToyId) -> ignorable Flick? {
   claim identical(self, Factory { ..old self, toys: @toys, rng: @rng })
   claim every other in 0..toy_count { is_judged_alike(@toys[other].body, old @toys[other].body) }
 
   // A toy above the top of the factory is left to fall, or enough flicks would clear any wall.
-  if @toys[id].body.at.y < 0.0 { return }
+  body = @toys[id].body
+  if body.at.y < 0.0 { return none }
   @toys[id].body.velocity = vec(40.0, -250.0)
   @toys[id].body.spin = 6.0 + @rng.float() * 3.0
+  if @ledger.places[id] != :track { return none }
+  Flick { toy: id, body, bookmark: @gauges.bookmark(id), track: @track, time: @time }
+}
+
+// Puts a toy back on the track as it was before a flick in this batch. Returns false if it has been
+// boxed since, because a toy is only counted once.
+pub fn Factory.take_back(edit self, flick: Flick) -> Bool {
+  if @ledger.places[flick.toy] == :box { return false }
+
+  // The track can differ, as when the flick came in the middle of a drag.
+  var body = flick.body
+  if @track != flick.track {
+    body.at.y += deck.level_at(@track, body.at.x) - deck.level_at(flick.track, body.at.x)
+  }
+
+  @toys[flick.toy].body = body
+  @send(flick.toy, :track)
+  @gauges.resume(flick.toy, flick.bookmark)
+  true
 }
 
 pub fn Factory.run_for(edit self, seconds: F64) {

@@ -48,6 +48,23 @@ pub fn Gauges.obstacle_met_by(self, toy: Int) -> Obstacle? { @visits.get(toy)?.o
 
 pub fn Gauges.note_fed(edit self, toy: Int, feed: Feed) { @fed_at[toy] = feed }
 
+// What the gauges knew of one toy at some moment.
+pub type Bookmark { visit: Visit?, fed_at: Feed? }
+
+pub fn Gauges.bookmark(self, toy: Int) -> Bookmark {
+  Bookmark { visit: @visits.get(toy), fed_at: @fed_at.get(toy) }
+}
+
+// The toy is back where it was at the bookmark. What it was partway past until now isn't counted.
+pub fn Gauges.resume(edit self, toy: Int, bookmark: Bookmark) {
+  @excuse(toy)
+  if bookmark.visit is some(visit) { @visits[toy] = visit }
+  if bookmark.fed_at is some(feed) { @note_fed(toy, feed) }
+}
+
+// No card will count what becomes of the toy at the obstacle that it's partway past.
+pub fn Gauges.excuse(edit self, toy: Int) { _ = @visits.swap_remove(toy) }
+
 // Call this at every step, for each toy on the track. `last_x` is where it was before the step.
 pub fn Gauges.follow(
   edit self,
@@ -62,10 +79,7 @@ pub fn Gauges.follow(
   @visits.retain((_, visit) => track.obstacles.any((_, obstacle) => obstacle == visit.obstacle))
 
   // Nor is it if the toy was spaced from its neighbors by another feed.
-  if @fed_at.get(toy) is some(earlier) and earlier != feed {
-    _ = @visits.swap_remove(toy)
-    return
-  }
+  if @fed_at.get(toy) is some(earlier) and earlier != feed { return @excuse(toy) }
 
   next = approached_by(body, last_x, track)
   if @visits.get(toy) is some(visit) {
