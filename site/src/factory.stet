@@ -150,7 +150,26 @@ pub fn Factory.take_back(edit self, flick: Flick) -> Bool {
   @toys[flick.toy].body = body
   @send(flick.toy, :track)
   @gauges.resume(flick.toy, flick.bookmark)
+
+  // If no time has passed, its neighbors are as they were, however hard they were pressing on it.
+  if @time != flick.time { @make_way_for(flick.toy) }
   true
+}
+
+// Shakes off each toy that this one overlaps. That's no obstacle's doing, so no card counts it.
+fn Factory.make_way_for(edit self, returned: ToyId) {
+  for id in 0..toy_count {
+    if id != returned and @is_in_way(id, @toys[returned].body) {
+      @gauges.excuse(id)
+      @throw_off(id, :jammed)
+    }
+  }
+}
+
+// The toy on the wheel is about to join the track. The rest pass in front of it or behind it.
+fn Factory.is_in_way(self, id: ToyId, body: Body) -> Bool {
+  @ledger.places[id] is :track | :feeder
+    and physics.are_overlapping(@toys[id].body, body, outline_of(@breed))
 }
 
 pub fn Factory.run_for(edit self, seconds: F64) {

@@ -481,3 +481,109 @@ test "there's nothing to take back after a flick in the pile, on the belt or abo
   factory.toys[aloft].body.at.y = -1.0
   expect factory.flick(aloft) is none
 }
+
+// The toys, other than the flicked one, that aren't just as they were.
+fn disturbed(before: Factory, after: Factory, flick: Flick) -> List<Int> {
+  List.filled_by(toy_count, id => id).filter(id => {
+    is_same =
+      after.toys[id] == before.toys[id] and after.ledger.places[id] == before.ledger.places[id]
+    id != flick.toy and not is_same
+  })
+}
+
+fn falls_at(factory: Factory, obstacle: Obstacle) -> Int {
+  Pose.all.sum(pose => factory.card(obstacle).count(pose, :fell))
+}
+
+test "the toy that has reached the returning one's spot is shaken off, and no card counts that" {
+  set_time_limit(5m)
+
+  // This wiper is too high for any toy but the flicked one, and its card is watching the spot.
+  watched = Track([Obstacle(:wiper, 310, 40)])
+  var factory = Factory(:clubtail, each(Track([]), watched), 1)
+  flick = flick_marcher(edit factory, 300.0)
+  factory.run_for(2.0)
+  before = factory
+  next = before.ledger.toys_in(:track).min_by(id => (before.toys[id].body.at.x - 300.0).abs())
+    else panic("the track is busy")
+
+  expect factory.take_back(flick) and is_back(factory, flick)
+  expect disturbed(before, factory, flick) == [next] and factory.ledger.places[next] == :belt
+  expect factory.gauges.obstacle_met_by(next) is none
+  run_until_in(edit factory, next, :pile)
+  expect_green_box(edit factory, flick.toy)
+  for _, obstacle in factory.track.obstacles {
+    expect before.ledger.places[flick.toy] == :belt and falls_at(before, obstacle) == 1
+    expect falls_at(factory, obstacle) == 1
+  }
+}
+
+test "a flick that's taken back at once changes nothing, even in a queue" {
+  set_time_limit(5m)
+  var pressed = 0
+  for breed in Breed.all {
+    var factory = Factory(breed, Track([Obstacle(:notch, 400, 10)]), 1)
+    for _ in 0..100 {
+      factory.run_for(0.25)
+      for id in factory.ledger.toys_in(:track) {
+        var undone = copy factory
+        flick = undone.flick(id) else panic("it's on the track")
+        expect undone.take_back(flick) and is_back(undone, flick)
+        expect disturbed(factory, undone, flick).is_empty()
+        pressed += factory.ledger.toys_in(:track)
+          .count(other => other != id and factory.is_in_way(other, flick.body))
+      }
+    }
+  }
+
+  // Some of them were pressed hard enough to count as overlapping.
+  expect pressed > 0
+}
+
+test "a toy that's put back under the wheel shakes off the one that the wheel holds there" {
+  var factory = Factory(:clubtail, Track([]), 1)
+  while not factory.ledger.places.has(:track) { factory.step() }
+  flick = factory.flick(factory.ledger.toys_in(:track)[0]) else panic("it's on the track")
+  while not factory.ledger.places.has(:feeder) { factory.step() }
+  held = factory.ledger.toys_in(:feeder)[0]
+  factory.run_for(0.9)
+  before = factory
+  expect factory.take_back(flick) and disturbed(before, factory, flick) == [held]
+  run_until_in(edit factory, held, :tube)
+  expect factory.ledger.places[flick.toy] == :track
+}
+
+// Flicks the toy at this place in the queue, or else takes back the last flick, and then waits.
+data Slip { toy: u8, is_undo: Bool, tenths: u8 }
+type Slips = List<Slip> where it.size <= 12
+
+test "however flicks are made and taken back, no toy strays, and only those in the way move" (
+  breed: Breed,
+  slips: Slips,
+  seed: u8,
+) {
+  set_time_limit(5m)
+  var factory = Factory(breed, order_for(breed).answer, seed), flicks = List<Flick>()
+  var flicked_at = List.filled(toy_count, 0.0)
+  factory.run_for(8.0)
+  for slip in slips {
+    marching = factory.ledger.toys_in(:track)
+    if slip.is_undo and flicks.pop() is some(flick) {
+      before = factory
+      expect factory.take_back(flick) == is_back(factory, flick)
+      for id in disturbed(before, factory, flick) {
+        expect factory.ledger.places[id] == :belt
+        expect (factory.toys[id].body.at - flick.body.at).length() < 66.0
+      }
+    } else if not marching.is_empty() {
+      toy = marching[slip.toy % marching.size]
+      if factory.flick(toy) is some(flick) { flicks.push(flick) }
+      flicked_at[toy] = factory.time
+    }
+
+    for _ in 0..slip.tenths % 25 {
+      factory.run_for(0.1)
+      for id in 0..toy_count { expect is_where_it_belongs(factory, id, flicked_at[id]) }
+    }
+  }
+}

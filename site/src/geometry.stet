@@ -39,6 +39,23 @@ pub fn Capsule.nearest(self, point: Vec) -> Vec {
 
 pub fn Capsule.has(self, point: Vec) -> Bool { (point - @nearest(point)).length() <= @radius }
 
+// How far apart two capsules are. It's negative if they overlap.
+pub fn Capsule.gap_to(self, other: Capsule) -> F64 {
+  are_crossed = @separates_ends(other) and other.separates_ends(self)
+  between = if are_crossed { 0.0 } else { min(@reach_to_ends(other), other.reach_to_ends(self)) }
+  between - @radius - other.radius
+}
+
+// Whether the other's ends are on opposite sides of this one's middle line.
+fn Capsule.separates_ends(self, other: Capsule) -> Bool {
+  (@to - @from).cross(other.from - @from) * (@to - @from).cross(other.to - @from) < 0.0
+}
+
+// How far it is from this one's middle line to the nearer of the other's ends.
+fn Capsule.reach_to_ends(self, other: Capsule) -> F64 {
+  min((other.from - @nearest(other.from)).length(), (other.to - @nearest(other.to)).length())
+}
+
 pub fn Capsule.moved(self, by: Vec) -> Capsule {
   Capsule { from: @from + by, to: @to + by, radius: @radius }
 }

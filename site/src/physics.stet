@@ -36,6 +36,12 @@ pub fn step(edit bodies: [Body], outline: Outline, surface: Surface, seconds: F6
   for edit toy in bodies { toy.coast(seconds) }
 }
 
+// Whether two toys are further into each other than they'd be if one only rested against the other.
+pub fn are_overlapping(a: Body, b: Body, outline: Outline) -> Bool {
+  others = b.parts(outline)
+  a.parts(outline).any(part => others.any(other => part.gap_to(other) < -slop))
+}
+
 fn find_contacts(bodies: [Body], outline: Outline, surface: Surface) -> List<Contact> {
   ground = Solid(surface.rails)
   solids = bodies.map(toy => Solid(toy.parts(outline)))

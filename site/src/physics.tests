@@ -52,3 +52,36 @@ test "a toy that has rolled right over is level again" {
   toy.coast(1.0)
   expect toy.angle.abs() < 0.02
 }
+
+// How deep two toys are in each other, going by a row of close-set circles along each part.
+fn sampled_depth(a: Body, b: Body, outline: Outline) -> F64 {
+  var deepest = -1000.0
+  for mine in a.parts(outline) {
+    for theirs in b.parts(outline) {
+      for i in 0..=50 {
+        for j in 0..=50 {
+          apart = mine.from.mix(mine.to, F64(i) / 50.0) - theirs.from.mix(theirs.to, F64(j) / 50.0)
+          deepest = max(deepest, mine.radius + theirs.radius - apart.length())
+        }
+      }
+    }
+  }
+
+  deepest
+}
+
+test "toys overlap just where their outlines do" (breed: Breed, x: u8, y: u8, turns: (u8, u8)) {
+  a = Body { at: vec(0.0, 0.0), angle: F64(turns.0) }
+  b = Body { at: vec(F64(x % 61), F64(y % 31)), angle: F64(turns.1), is_mirrored: x % 2 == 0 }
+  depth = sampled_depth(a, b, outline_of(breed))
+  if are_overlapping(a, b, outline_of(breed)) { expect depth > 0.1 } else { expect depth <= 0.16 }
+}
+
+test "toys overlap if only their tails cross, and not if they only touch" {
+  (outline, level) = (outline_of(:clubtail), Body { at: vec(0.0, 0.0) })
+  expect are_overlapping(level, Body { at: vec(-12.5, 12.5), angle: 1.5708 }, outline)
+
+  // Two that stand back to back meet club to club, at 28.1 mm from each one's center.
+  expect not are_overlapping(level, Body { at: vec(-56.1, 0.0), is_mirrored: true }, outline)
+  expect are_overlapping(level, Body { at: vec(-55.9, 0.0), is_mirrored: true }, outline)
+}
