@@ -1,5 +1,4 @@
 // The player's hands: the tool that they hold, the drag that's under way, and what can be undone.
-import extra/undo
 import widgets/toasts
 import ./breeds { Breed }
 import ./cutting { Drag }
@@ -7,16 +6,17 @@ import ./game
 import ./geometry { Vec }
 import ./ledger { ToyId }
 import ./setup { Feed, Setup }
+import ./steps { Steps }
 import ./track { Kind, Obstacle, first_site, most_drop, spacing }
 
 pub var tool = Kind.notch
 var selected_id: Int? = none
 var pointer: Vec? = none
 var pressed_toy: ToyId? = none
-var history = undo.History<Setup>.new()
+var history = Steps()
 
 // The histories of the breeds that aren't being sorted now.
-var histories_put_aside = Map<Breed, undo.History<Setup>>()
+var histories_put_aside = Map<Breed, Steps>()
 
 // Each move of a drag starts again from the setup as it was `before`.
 data Held { drag: Drag, before: Setup }
@@ -68,8 +68,19 @@ pub fn press(at: Vec) {
 
 // The latest press has turned out to be a click. Its toy may have walked from under it by now.
 pub fn click() {
-  if @pressed_toy.take() is some(toy) { game.flick(toy) }
+  if @pressed_toy.take() is some(toy) { flick(toy) }
 }
+
+pub fn flick_leader() {
+  if game.factory.leading_toy() is some(toy) { flick(toy) }
+}
+
+fn flick(toy: ToyId) {
+  if game.flick(toy) is some(made) { @history.note_flick(made) }
+}
+
+// A flick can only be taken back in its own batch.
+pub fn forget_flicks() { @history.forget_flicks() }
 
 pub fn point(at: Vec) { @pointer = at }
 
@@ -80,7 +91,7 @@ pub fn drag_to(at: Vec) {
 }
 
 pub fn release() {
-  if @held.take() is some(held) and held.before != game.setup { @history.record(held.before) }
+  if @held.take() is some(held) and held.before != game.setup { @history.note_change(held.before) }
 }
 
 pub fn cancel() {
@@ -99,7 +110,8 @@ fn say_no_room() {
 fn change(make: fn(edit Setup)) {
   release()
   var changed = game.setup
-  @history.change(edit changed, make)
+  make(edit changed)
+  if changed != game.setup { @history.note_change(game.setup) }
   game.refit(changed)
 }
 
@@ -139,9 +151,13 @@ pub live can_undo = @history.can_undo()
 
 pub fn undo_last() {
   release()
-  var earlier = game.setup
-  @history.undo(edit earlier)
-  game.refit(earlier)
+  step = @history.pop(game.setup) else return
+  match step {
+    :change(earlier) => game.refit(earlier)
+    :flick(made) => if not game.take_back(made) {
+      toasts.show("It's too late to take back that flick. The toy is in its box.")
+    }
+  }
 }
 
 pub fn fit_answer() { fit(Setup { track: game.order.answer, feed: :full }) }
@@ -158,15 +174,16 @@ pub fn choose(breed: Breed) {
   if breed == game.breed { return }
   release()
   @selected_id = none
+  forget_flicks()
   @histories_put_aside[game.breed] = @history
-  @history = @histories_put_aside.swap_remove(breed) else undo.History<Setup>.new()
+  @history = @histories_put_aside.swap_remove(breed) else Steps()
   game.switch_to(breed)
 }
 
 // Another tab has changed a setup. What this one could undo would now erase that work.
 pub fn follow_other_tab() {
   (@held, @selected_id) = (none, none)
-  @history.clear()
+  @history = Steps()
   @histories_put_aside.clear()
   game.load_setup()
 }

@@ -1,6 +1,7 @@
-import test_tabs { css }
+import test_tabs { BrowserTab, becomes_true, css, open_tab, wait }
 import ./looking {
-  drag, fit_foremans_track, open_factory, pick_feed, shown_feed, shown_track, skip,
+  drag, fit_foremans_track, hue_at, open_factory, pick_feed, point_at, redraw, shown_feed,
+  shown_track, skip,
 }
 
 with test_tabs
@@ -79,4 +80,168 @@ test "a change to the track keeps the feed, but the foreman's track uses Full" {
   tab.click("Undo")
   expect shown_feed(tab) == "Feed: 4 s"
   expect shown_track(tab) == [(268, "Notch 22 mm"), (520, "Wiper 22 mm")]
+}
+
+// When the page has just opened, there's a blue toy here. It's marching.
+fn click_toy(tab: BrowserTab) { drag(tab, (314.0, 242.0), (314.0, 242.0)) }
+
+fn figures(tab: BrowserTab) -> List<Text> { tab.texts(css(".figures p, .gauge text, .readout")) }
+
+test "Undo fetches a clicked toy from the belt while paused, and leaves the clock and the card" {
+  set_time_limit(10m)
+  tab = open_factory()
+  pick_feed(tab, "5 s")
+
+  // By then a green toy is marching at 300.
+  skip(tab, 22s)
+  drag(tab, (304.0, 242.0), (304.0, 242.0))
+  skip(tab, 3s)
+  tab.press("p")
+  before = figures(tab)
+  redraw(tab)
+  expect hue_at(tab, 309.0, 241.0) == :dark and before[..2].join(", ") == "14 hopper, 2 track"
+  expect tab.texts(css(".gauge .count")) == ["1 passed", "1 fell", "2 fell"]
+
+  tab.click("Undo")
+  redraw(tab)
+  after = figures(tab)
+  expect hue_at(tab, 309.0, 241.0) == :green and after[..2].join(", ") == "13 hopper, 3 track"
+  expect after[2..] == before[2..] and shown_feed(tab) == "Feed: 5 s"
+
+  // It passes the wiper, and then the toy behind it, which came on its back, falls there.
+  tab.press("p")
+  skip(tab, 4.4s)
+  expect tab.texts(css(".gauge .count")) == ["1 passed", "1 passed", "1 fell", "3 fell"]
+}
+
+// All the figures, when four toys have been boxed after a pause in which these keys were pressed.
+fn figures_after_pausing(keys: [Str]) -> List<Text> {
+  tab = open_factory()
+  skip(tab, 8s)
+  for key in ["p"] + keys + ["p"] { tab.press(key) }
+  while not tab.is_visible("4 boxed") { skip(tab, 400ms) }
+  shown = figures(tab)
+  tab.close()
+  shown
+}
+
+test "a flick by key that's undone in a pause leaves the toy to walk on as it would have" {
+  set_time_limit(10m)
+  untouched = figures_after_pausing([])
+  expect figures_after_pausing(["t", "ctrl+z"]) == untouched
+  expect figures_after_pausing(["t"]) != untouched
+}
+
+test "a flick takes its turn among the changes of setup" {
+  set_time_limit(10m)
+  tab = open_factory()
+  for key in ["p", "1"] { tab.press(key) }
+  drag(tab, (600.0, 330.0), (600.0, 330.0))
+  click_toy(tab)
+  pick_feed(tab, "3 s")
+  with_ledge: List<(Int, Text)> = [(420, "Wiper 22 mm"), (600, "Ledge 16 mm")]
+  for _ in 0..2 {
+    tab.click("Undo")
+    expect shown_feed(tab) == "Feed: Full" and shown_track(tab) == with_ledge
+  }
+
+  tab.click("Undo")
+  expect shown_track(tab) == [(420, "Wiper 22 mm")] and tab.is_disabled("Undo")
+  tab.press("p")
+  wait(180ms)
+  redraw(tab)
+  expect hue_at(tab, 320.0, 239.0) == :blue and hue_at(tab, 324.0, 215.0) != :blue
+}
+
+test "a flick in the middle of a drag doesn't end it, and is undone after it" {
+  set_time_limit(10m)
+  tab = open_factory()
+  tab.press("p")
+  point_at(tab, 535.0, 330.0)
+  tab.pointer_down()
+  tab.press("t")
+  point_at(tab, 565.0, 330.0)
+  tab.pointer_up()
+  expect shown_track(tab) == [(420, "Wiper 22 mm"), (550, "Notch 30 mm")]
+  tab.click("Undo")
+  expect shown_track(tab) == [(420, "Wiper 22 mm")]
+  tab.click("Undo")
+  expect tab.is_disabled("Undo")
+}
+
+test "a flick in the hopper's pile is no step" {
+  set_time_limit(10m)
+  tab = open_factory()
+  point_at(tab, 135.0, 124.0)
+  expect tab.attribute(css("canvas"), "style")?.contains("pointer") == true
+  drag(tab, (135.0, 124.0), (135.0, 124.0))
+  expect tab.is_disabled("Undo")
+}
+
+type Ending = new_batch | other_breed
+
+test "flicks are forgotten with their batch, and Undo goes straight to the last change of setup" {
+  set_time_limit(10m)
+  tab = open_factory()
+  drag(tab, (535.0, 330.0), (565.0, 330.0))
+  click_toy(tab)
+  match each(Ending.all) {
+    :new_batch => {
+      tab.click("New batch")
+      skip(tab, 2.4s)
+    }
+    :other_breed => for breed in ["Dumpling ☆☆☆", "Clubtail ☆☆☆"] { tab.click(breed) }
+  }
+
+  tab.press("p")
+  census = tab.texts(css(".figures p"))
+  tab.click("Undo")
+  expect shown_track(tab) == [(420, "Wiper 22 mm")] and tab.is_disabled("Undo")
+  expect tab.texts(css(".figures p")) == census
+}
+
+test "a flick is kept while the shelf is leaving, and forgotten when a full one has left by itself" {
+  set_time_limit(10m)
+  tab = open_factory()
+  tab.set_frame_rate(4)
+  tab.press("f")
+  expect becomes_true(30s, () => tab.is_visible("12 boxed"))
+  tab.press("t")
+  expect becomes_true(5s, () => {
+    has_begun = tab.is_visible("0 boxed")
+    expect tab.is_disabled("Undo") == has_begun
+    has_begun
+  })
+}
+
+test "another tab's change clears the flicks, and taking one back doesn't clear another's Undo" {
+  set_time_limit(10m)
+  (tab, other) = (open_factory(), open_factory())
+  tab.press("t")
+  expect tab.is_enabled("Undo")
+  other.press("n")
+  expect tab.is_disabled("Undo")
+  for key in ["t", "ctrl+z"] { tab.press(key) }
+  expect tab.is_disabled("Undo") and other.is_enabled("Undo")
+}
+
+test "Undo leaves a boxed toy in its box, says so, and spares the last cut" {
+  set_time_limit(10m)
+  tab = open_factory()
+  tab.press("n")
+  tab.press("t")
+  while not tab.is_visible("1 boxed") { skip(tab, 400ms) }
+  tab.press("p")
+  before = figures(tab)
+  tab.click("Undo")
+  expect figures(tab) == before and shown_track(tab).size == 2
+  expect tab.has_text(css(".toast"), "It's too late to take back that flick.")
+  tab.click("Undo")
+  expect shown_track(tab).size == 1
+}
+
+test "Help says that a flick can be undone" {
+  tab = open_tab("/")
+  tab.click("Help")
+  expect tab.has_text(css("dialog"), "A flick on the track can be undone")
 }

@@ -1,7 +1,8 @@
 // The factory that's on the page, and what the player can do to it.
 import widgets/toasts
+import ./bench
 import ./breeds { Breed }
-import ./factory { Factory, step_seconds }
+import ./factory { Factory, Flick, step_seconds }
 import ./ledger { ToyId, box_count }
 import ./orders { order_for, stars_for }
 import ./records
@@ -47,9 +48,10 @@ pub fn advance(seconds: F64) {
   if @is_paused { return }
   @unspent_seconds += min(seconds, longest_frame) * if @is_hurried { hurried_rate } else { 1.0 }
   while @unspent_seconds >= step_seconds {
-    was_full = @factory.ledger.is_full()
+    (was_full, was_shipping) = (@factory.ledger.is_full(), @factory.ships_at is not none)
     @factory.step()
     if @factory.ledger.is_full() and not was_full { award_stars() }
+    if was_shipping and @factory.ships_at is none { bench.forget_flicks() }
     @unspent_seconds -= step_seconds
   }
 }
@@ -85,8 +87,5 @@ fn install(next: Setup) {
 pub fn toggle_pause() { @is_paused = not @is_paused }
 pub fn toggle_hurry() { @is_hurried = not @is_hurried }
 pub fn ship_now() { @factory.ship_now() }
-pub fn flick(toy: ToyId) { @factory.flick(toy) }
-
-pub fn flick_leader() {
-  if @factory.leading_toy() is some(toy) { flick(toy) }
-}
+pub fn flick(toy: ToyId) -> Flick? { @factory.flick(toy) }
+pub fn take_back(made: Flick) -> Bool { @factory.take_back(made) }

@@ -17,6 +17,7 @@ pub view Help(on.close) {
         "A toy is correct if it crosses the beam head first, within {tolerance_degrees.to_fixed(0)}° of level. "
         "Fit obstacles that get rid of the other three poses, or turn them over. "
         "Drag an obstacle to resize it, and its card to move it. Click a toy to flick it over. "
+        "A flick on the track can be undone, until that toy is boxed or a new batch begins. "
         "Toys that are riding back count as the hopper's."
       </p>
       <p>

@@ -65,7 +65,7 @@ pub fn perform(chosen: Action) {
     :cancel_trial => trials.cancel()
     :open_log => trial_log.open()
     :undo => bench.undo_last()
-    :flick => game.flick_leader()
+    :flick => bench.flick_leader()
     :pause => game.toggle_pause()
     :hurry => game.toggle_hurry()
   }
