@@ -13,6 +13,7 @@ import ./trials
 
 var is_log_open = false
 var opened_report: Report? = none
+pub live is_showing = @is_log_open or @opened_report is not none
 
 pub fn open() { @is_log_open = true }
 pub fn open_report(found: Report) { @opened_report = found }

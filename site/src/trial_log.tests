@@ -172,3 +172,45 @@ test "the widest report and its line fit a small phone" {
   expect last.x + last.width <= sheet.x + sheet.width <= tab.bounding_box(css("main")).width
   expect last.y + last.height <= sheet.y + sheet.height <= 640.0
 }
+
+test "straight after a fourth trial, every line's setup can be seen and fitted" {
+  set_time_limit(10m)
+  tab = open_dumpling()
+  tab.resize(1000, 660)
+  for _ in 0..4 {
+    tab.press("g")
+    run_trial(tab)
+  }
+
+  for line, feed in ["4 s", "3.5 s", "3 s", "2.5 s"] {
+    expect tab.count(css(".toast")) == 1
+    tab.press("l")
+    sheet = tab.bounding_box(css(".log"))
+    buttons = tab.bounding_boxes(css(".fit"))
+    expect tab.count(css(".toast")) == 0 and buttons.size == 5
+    expect buttons.all(button => button.y + button.height <= sheet.y + sheet.height <= 660.0)
+    tab.click(css(".lines li:nth-child({line + 1}) .fit"))
+    expect shown_feed(tab) == "Feed: {feed}"
+  }
+}
+
+test "a trial that ends behind the log or a report is announced once they're closed, and only once" {
+  set_time_limit(10m)
+  tab = open_dumpling()
+  run_trial(tab)
+  for key in ["g", "r", "l"] { tab.press(key) }
+  wait(15s)
+  expect tab.count(css(".lines li")) == 2 and tab.count(css(".toast")) == 0
+  tab.press("escape")
+  expect tab.has_text(css(".toast"), "Dumpling's trial: 50 correct, 0 wrong, 11.6 a minute.")
+
+  for key in ["g", "r"] { tab.press(key) }
+  tab.click("Report")
+  wait(15s)
+  expect tab.has_text(css(".report"), "Feed: 2.5 s") and tab.count(css(".toast")) == 0
+  tab.press("escape")
+  tab.click("Report")
+  expect tab.has_text(css(".report"), "Feed: 3 s")
+  tab.press("escape")
+  expect tab.count(css(".toast")) == 0
+}

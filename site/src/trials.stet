@@ -51,14 +51,21 @@ fn note(found: Report) {
 
   entry = Entry.after(@entries, page.uuid(), u64(max(Clock.now().ms(), 0)), found)
   @saved.set(entry.id, entry)
-  announce(found, record_of(found.breed) == entry)
+  @unannounced = News { entry, is_record: record_of(found.breed) == entry }
 }
 
-// Play goes on, so the report is only offered.
-action announce(found: Report, is_record: Bool) {
-  restart if running
+data News { entry: Entry, is_record: Bool }
+var unannounced: News? = none
 
-  cheer = if is_record { " That's a record!" } else { "" }
-  news = "{order_for(found.breed).title}'s trial: {found.summary()}.{cheer}"
-  if await toasts.show_with_button(news, "Report") { trial_log.open_report(found) }
+// Play goes on, so the report is only offered. A toast would cover the log or a report, so it
+// stands aside until they're closed.
+task announce {
+  run while not trial_log.is_showing and @unannounced is some(news)
+  restart on @unannounced
+
+  found = news.entry.report
+  cheer = if news.is_record { " That's a record!" } else { "" }
+  words = "{order_for(found.breed).title}'s trial: {found.summary()}.{cheer}"
+  if await toasts.show_with_button(words, "Report") { trial_log.open_report(found) }
+  @unannounced = none
 }
