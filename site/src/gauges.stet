@@ -43,6 +43,8 @@ pub fn Gauges.of(self, obstacle: Obstacle, feed: Feed) -> Gauge {
   @cards.get((obstacle, feed)) else Gauge {}
 }
 
+pub spec fn Gauges.has_cards_of(self, other: Gauges) -> Bool { identical(@cards, other.cards) }
+
 // The obstacle that a toy is partway past, whose card would count it if it fell now.
 pub fn Gauges.obstacle_met_by(self, toy: Int) -> Obstacle? { @visits.get(toy)?.obstacle }
 

@@ -26,13 +26,26 @@ pub fn Steps.note_change(edit self, take before: Setup) {
 }
 
 pub fn Steps.note_flick(edit self, take flick: Flick) {
+  claim has_same_setups(self, old self)
+
   @flicks.push(Waiting { flick, changes_before: @changes })
 }
 
-pub fn Steps.forget_flicks(edit self) { @flicks.clear() }
+pub fn Steps.forget_flicks(edit self) {
+  claim has_same_setups(self, old self) and @flicks.is_empty()
+
+  @flicks.clear()
+}
+
+spec fn has_same_setups(a: Steps, b: Steps) -> Bool {
+  identical((a.setups, a.changes), (b.setups, b.changes))
+}
 
 // Removes the latest step. `setup` is the present one.
 pub fn Steps.pop(edit self, take setup: Setup) -> Step? {
+  claim (result is not none) == old @can_undo()
+  claim if result is some(:flick(_)) { has_same_setups(self, old self) }
+
   is_flick_latest = @flicks.last()?.changes_before == @changes
   if not is_flick_latest and @setups.undo(edit setup) {
     @changes -= 1

@@ -1,4 +1,4 @@
-// The words in which `Factory.step`'s helpers say what its proof needs.
+// The words in which the helpers of `Factory.step` and `take_back` say what their proofs need.
 part of factory
 
 // What `guide_toys` has done, once it has dealt with the first `done` toys.
@@ -63,4 +63,22 @@ spec fn is_due_a_box(factory: Factory, id: ToyId, last_x: F64) -> Bool {
   factory.ships_at is none
     and factory.ledger.places[id] == :track
     and last_x < exit <= factory.toys[id].body.at.x
+}
+
+// What `make_way_for` has done, once it has dealt with the first `done` toys.
+spec fn has_made_way(before: Factory, after: Factory, returned: ToyId, done: Int) -> Bool {
+  keeps_settings(before, after)
+    and identical((after.breed, after.began_at), (before.breed, before.began_at))
+    and identical(
+      (after.ledger.boxes, after.ledger.correct),
+      (before.ledger.boxes, before.ledger.correct),
+    )
+    and after.gauges.has_cards_of(before.gauges)
+    and every id in 0..toy_count {
+      if id < done and id != returned and before.is_in_way(id, before.toys[returned].body) {
+        is_shaken_off(before, after, id)
+      } else {
+        is_left_alone(before, after, id)
+      }
+    }
 }
