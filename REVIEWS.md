@@ -33,3 +33,38 @@ Two bugs, both seen on the page in Chromium. Neither breaks the spec's rules on 
 - **Returned toys,** against the same toys left unflicked. On a bare track, all 433 reached green boxes. On Bighead's foreman's track, 5 to 9% fell that otherwise wouldn't have, and on the others about 1% at most. They had been put back exactly, so that isn't counted as a bug.
 - **The page:** keys with a dialog or the feed's menu open, or with the focus on the slider; a drag that ends outside the picture, or has the log opened in the middle of it; a double click and a right click; the slider at the limit of drop; nine trials in the log, at 1000 by 660; a report at 740 by 360; storage that fills and then has room again; and 150 random steps.
 - **Not tried:** a real phone or GPU, or any browser but Chromium.
+
+## 2027-01-08, a second look
+
+The code is the same, so the two bugs above still stand. This review drove the built site in an ordinary Chromium, in real time, and found two more. Neither breaks the spec's rules on the total or the score.
+
+### Bugs
+
+**1. A double click on a button that fits a setup also cuts a notch in it, and that's saved.**
+
+- **Input:** Open a new page in a window of 1366 by 768. Pick Dumpling, open Help and "Ask the foreman", and double-click "Fit the foreman's track", with 150 ms between the clicks.
+- **Right answer:** The foreman's track, which is a ledge at 300 and a wiper at 560. Its trial has 50 correct. The player aimed both clicks at the button, and none at the track.
+- **What it did:** The track also had a 22 mm notch at 396, with no notice, and its trial had 0 correct. The notch was still there after a reload, with Undo disabled.
+- The log's "Fit this" does it too, though README.md says that it "restores a line's setup, as one step to undo". At 1000 by 660, with Dumpling's foreman's track tried at Full and at 2.5 s, a double click on either of the two lines added a notch at 656. The first Undo removed only that notch. At 1920 by 970, so did Help's "Back to work".
+- It depends on the window's size, and on where the button lies over the picture. The pinned record's button never did it.
+
+**2. On a small phone, or one on its side, Help opens with its rules scrolled out of sight.** This is small.
+
+- **Input:** On a touch screen of 667 by 331, tap Help.
+- **Right answer:** It opens at its heading, as it does in a large window. That's where the goal, the controls and "A flick on the track can be undone" are.
+- **What it did:** It opened at its very end, and showed only three closed sections and "Back to work". The player has to scroll up for the rest. The heading was also out of sight at 844 by 390, 740 by 360, 375 by 553 and 360 by 640, but not at 390 by 664.
+
+### For the owner to decide
+
+- **Should the dial say "10° tilted" of a wrong toy?** Help says "within 10°" is correct. With Clubtail and only a 40 mm ledge at 660, an hour's play showed both "10° correct" and "10° tilted", once each. The readout is in whole degrees, and the verdict isn't.
+- **Should a held P pause just once?** Each of the key's repeats pauses or unpauses, so a long press can leave the clock running.
+- **How small a window has to work?** At 320 by 256, which is 1280 by 1024 zoomed to 400%, there's no picture, and the last row of buttons is cut off. The page doesn't scroll.
+
+### What else was tried, and held
+
+- **Trials:** 450 random setups, on all three breeds, with many obstacles at their limits of size and spacing. Each trial ended without a panic, and its correct and wrong toys were each within 13 of a factory's over the same time. On the page a trial took under 2 s, and no worker was left after 12 trials and 20 cancelled ones.
+- **A long game:** two hours by the factory's clock. The script's memory went from 5.8 to 6.4 MB, and the picture and the cards' three-digit figures were still clear.
+- **Leaving and coming back:** the Back button and a frozen tab both picked up another tab's setup. With no such change, Back kept Undo, a running trial, and a track that there was no room to save.
+- **Two windows:** 1,200 random drags, clicks, keys and undos. The total was always 20, and the track on the page was always the saved one.
+- **Input and size:** two mouse buttons in one drag, a cancelled touch, turning a phone in a drag, closing a menu or Help by a click on the track, Caps Lock, resizing while zoomed in, and a window 5120 wide.
+- **Not tried:** a real phone or GPU, or any browser but Chromium.
