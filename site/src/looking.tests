@@ -2,11 +2,11 @@
 import test_tabs { BrowserTab, becomes_true, css, open_blank_tab, open_tab, wait }
 import ./geometry { Vec, vec }
 
-pub fn open_factory(has_touch: Bool = false) -> BrowserTab {
+pub fn open_factory(has_touch: Bool = false, size: (Int, Int) = (1000, 660)) -> BrowserTab {
   tab = open_blank_tab()
   tab.add_gpu()
   if has_touch { tab.add_touch_screen() }
-  tab.resize(1000, 660)
+  tab.resize(size.0, size.1)
   tab.set_gpu_drawing(false)
   tab.visit("/")
   wait(50ms)
