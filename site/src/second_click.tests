@@ -1,6 +1,7 @@
 import test_tabs { BrowserTab, css, wait }
+import ./geometry { Vec, vec }
 import ./looking {
-  drag, fit_foremans_track, open_factory, pick_feed, run_trial, shown_feed, shown_track,
+  drag, fit_foremans_track, on_canvas, open_factory, pick_feed, run_trial, shown_feed, shown_track,
 }
 
 with test_tabs
@@ -58,4 +59,135 @@ test "a double click on Help's last button cuts nothing, and a click a second la
   wait(1s)
   drag(tab, (560.0, 300.0), (560.0, 300.0))
   expect shown_track(tab) == [(420, "Wiper 22 mm"), (560, "Notch 22 mm")]
+}
+
+type Hand = mouse | finger
+
+// Clicks or taps whatever is at this place in the window.
+fn hit(tab: BrowserTab, hand: Hand, place: Vec) {
+  top = css(if tab.count(css("dialog")) > 0 { "dialog:last-of-type" } else { "main" })
+  box = tab.bounding_box(top)
+  at = place - vec(box.x, box.y)
+  match hand {
+    :mouse => {
+      tab.point_at(top, at.x, at.y)
+      tab.pointer_down()
+      tab.pointer_up()
+    }
+    :finger => {
+      tab.finger_down(top, at.x, at.y)
+      tab.finger_up()
+    }
+  }
+}
+
+fn middle_of(tab: BrowserTab, target: Str) -> Vec {
+  box = tab.bounding_box(target)
+  vec(box.x + box.width / 2.0, box.y + box.height / 2.0)
+}
+
+// All that the page shows, but for a tooltip, which only takes a resting pointer.
+fn state_of(tab: BrowserTab) -> List<Text> {
+  tab.texts(css("header, .stage, footer, dialog, .toast, [aria-pressed=true]"))
+}
+
+// The first hit has to close something. Unsteady ones in the next half second change nothing that
+// the page shows. One after that does, so there was something beneath to be spared.
+fn expect_one_hit_to_count(tab: BrowserTab, hand: Hand, place: Vec) {
+  covers = css("dialog, [role=menu], .toast, .trial")
+  open = tab.count(covers)
+  hit(tab, hand, place)
+  expect tab.count(covers) < open
+  closed = state_of(tab)
+  for (pause, slip) in [(0ms, vec(0.0, 0.0)), (490ms, vec(6.0, -4.0))] {
+    wait(pause)
+    hit(tab, hand, place + slip)
+    expect state_of(tab) == closed
+  }
+
+  wait(20ms)
+  hit(tab, hand, place)
+  expect state_of(tab) != closed
+}
+
+// The factory is paused, so that nothing on the page changes by itself.
+fn open_paused(hand: Hand) -> BrowserTab {
+  tab = open_factory(has_touch: hand == :finger)
+  tab.set_frame_rate(5)
+  tab.press("p")
+  tab
+}
+
+test "whatever closes at a click or a tap, the next half second's spare what it covered" {
+  set_time_limit(10m)
+  hand = each(Hand.all)
+  tab = open_paused(hand)
+  run_trial(tab)
+  tab.click("Dismiss")
+
+  // From close up, the whole picture is a place to cut.
+  at = on_canvas(tab, 560.0, 320.0)
+  tab.point_at(css("canvas"), at.x, at.y)
+  for _ in 0..8 { tab.scroll_by(css("canvas"), 0.0, -400.0) }
+
+  ways: List<(List<Text>, Text)> = [
+    (["Help"], "Back to work"),
+    (["Log"], "Close"),
+    (["Log"], "Fit this"),
+    (["Log", css(".line")], css(".report .end")),
+    ([css(".feed")], "Full"),
+    (["Trial"], "Cancel"),
+  ]
+
+  for (openers, closer) in ways {
+    for opener in openers { tab.click(opener) }
+    expect_one_hit_to_count(tab, hand, middle_of(tab, closer))
+    for key in ["escape", "ctrl+z"] { tab.press(key) }
+  }
+
+  run_trial(tab)
+  expect_one_hit_to_count(tab, hand, middle_of(tab, "Dismiss"))
+}
+
+test "a double click or tap outside a dialog or a menu closes it, and spares any control beneath" {
+  set_time_limit(10m)
+  hand = each(Hand.all)
+  tab = open_paused(hand)
+  for opener in ["Log", css(".feed")] {
+    tab.press("n")
+    canvas = tab.bounding_box(css("canvas"))
+    places = [
+      middle_of(tab, "Width") + vec(60.0, 0.0),
+      middle_of(tab, "Remove"),
+      middle_of(tab, "Undo"),
+      middle_of(tab, "Fast forward"),
+      vec(canvas.x, canvas.y) + on_canvas(tab, 712.0, 342.0),
+    ]
+
+    for place in places {
+      tab.click(opener)
+      expect_one_hit_to_count(tab, hand, place)
+    }
+
+    tab.press("x")
+  }
+}
+
+test "quick clicks still count elsewhere, or on a control that stays" {
+  set_time_limit(10m)
+  hand = each(Hand.all)
+  tab = open_paused(hand)
+  for key in ["g", "g", "g"] { tab.press(key) }
+  tab.click("Help")
+  for button in ["Back to work", "Undo", "Undo"] { hit(tab, hand, middle_of(tab, button)) }
+  expect shown_feed(tab) == "Feed: 2.5 s"
+
+  // Escape closes the report, and no click does.
+  run_trial(tab)
+  tab.click("Log")
+  for _ in 0..2 {
+    hit(tab, hand, middle_of(tab, css(".lines .line")))
+    expect tab.count(css(".report")) == 1
+    tab.press("escape")
+  }
 }
