@@ -5,6 +5,7 @@ import widgets/tooltips
 import ./card_board { CardBoard }
 import ./help { Help }
 import ./scoreboard { BreedPicker, Scoreboard }
+import ./second_click
 import ./stage { Stage }
 import ./toolbar { Toolbar, commands, perform }
 import ./trial_log
@@ -15,6 +16,7 @@ var keys = shortcuts.Listener()
 view Page() {
   <main
     class="dark"
+    on.mount={second_click.listen()}
     on.keydown={if @keys.press(event, commands) is some(chosen) { perform(chosen) }}
   >
     <header>
