@@ -99,3 +99,43 @@ test "the zoom buttons are clear of the picture, and every control is in the win
     }
   }
 }
+
+// Spreads two fingers that land this far apart in time, from a place in the factory.
+fn slow_pinch(tab: BrowserTab, x: F64, y: F64, gap: Duration) {
+  (canvas, at) = (css("canvas"), on_canvas(tab, x, y))
+  tab.finger_down(canvas, at.x, at.y)
+  wait(gap)
+  tab.finger_down(canvas, at.x - 40.0, at.y, finger: 2)
+  tab.finger_move(canvas, at.x - 80.0, at.y, finger: 2)
+  tab.finger_up()
+  tab.finger_up(finger: 2)
+}
+
+test "a pinch whose fingers land a moment apart doesn't spoil the toy above it" {
+  set_time_limit(10m)
+  (tool, x, gap) = each(("Ledge", 582.0, 100ms), ("Notch", 567.0, 150ms), ("Notch", 567.0, 300ms))
+  tab = open_factory(has_touch: true, size: (390, 800))
+  tab.click(tool)
+  skip(tab, 3s)
+  slow_pinch(tab, x, 300.0, gap)
+  skip(tab, 6.2s - gap)
+  expect tab.is_enabled("Show all") and tab.is_disabled("Undo")
+  expect tab.texts(css(".figures p"))[2..].join(", ")
+    == "3 boxed, 20 toys, 2 of 12 correct, 21 s, par 85"
+}
+
+test "a pinch doesn't clear another tab's Undo, and a tap after it still cuts" {
+  set_time_limit(10m)
+  (other, tab) = (open_factory(), open_factory(has_touch: true, size: (390, 800)))
+  other.press("n")
+  slow_pinch(tab, 600.0, 300.0, 100ms)
+  expect other.is_enabled("Undo")
+
+  tab.click("Show all")
+  at = on_canvas(tab, 560.0, 300.0)
+  tab.finger_down(css("canvas"), at.x, at.y)
+  tab.finger_up()
+  expect shown_track(tab) == [(268, "Notch 22 mm"), (420, "Wiper 22 mm"), (560, "Notch 22 mm")]
+  tab.click("Undo")
+  expect shown_track(tab) == [(268, "Notch 22 mm"), (420, "Wiper 22 mm")]
+}
