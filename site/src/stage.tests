@@ -1,3 +1,4 @@
+import random
 import test_tabs { BrowserTab, css, wait }
 import ./looking { card_titles, drag, hue_at, on_canvas, open_factory, redraw, shown_track, skip }
 
@@ -138,4 +139,121 @@ test "a pinch doesn't clear another tab's Undo, and a tap after it still cuts" {
   expect shown_track(tab) == [(268, "Notch 22 mm"), (420, "Wiper 22 mm"), (560, "Notch 22 mm")]
   tab.click("Undo")
   expect shown_track(tab) == [(268, "Notch 22 mm"), (420, "Wiper 22 mm")]
+}
+
+// What's saved, and all that the page says of the factory, the chosen obstacle and any notice.
+fn state_of(tab: BrowserTab) -> (Text?, List<Text>, Bool) {
+  texts = tab.texts(css(".figures p, .gauge text, .readout, .adjuster, .toast"))
+  (tab.stored(:local, "tracks"), texts, tab.is_enabled("Undo"))
+}
+
+// Plays on a phone for some seconds, with or without a drawn pinch in each. It gives the state as
+// each second finger is about to land, and as each second ends.
+fn film_of_play(has_pinches: Bool) -> List<(Text?, List<Text>, Bool)> {
+  other = open_factory()
+  for key in ["p", "n", "x"] { other.press(key) }
+  other.hide()
+  tab = open_factory(has_touch: true, size: (390, 800))
+  tab.set_frame_rate(5)
+
+  var rng = random.new(1), film = List<(Text?, List<Text>, Bool)>()
+  for turn in 0..16 {
+    for key in ["{1 + rng.below(3)}", "c"] { tab.press(key) }
+
+    // Cards, toys and the deck are at these heights. One finger may miss the picture.
+    at = on_canvas(tab, 240.0 + rng.float() * 460.0, [150.0, 242.0, 300.0, 300.0][rng.below(4)])
+    (canvas, board) = (css("canvas"), css(".board"))
+    (first, second) = [(canvas, canvas), (canvas, board), (board, canvas)][turn % 3]
+
+    // A finger that keeps still can wait for the other as long as it likes.
+    slip = [0.0, 20.0][turn % 2]
+    gap = if slip == 0.0 { [100ms, 900ms][rng.below(2)] } else { [200ms, 390ms][rng.below(2)] }
+
+    if has_pinches {
+      tab.finger_down(first, at.x, at.y)
+      if slip > 0.0 { tab.finger_move(first, at.x + slip, at.y) }
+    }
+
+    wait(gap)
+    film.push(state_of(tab))
+    if has_pinches {
+      tab.finger_down(second, at.x - 40.0, at.y, finger: 2)
+      tab.finger_move(second, at.x - 80.0, at.y, finger: 2)
+      tab.finger_up(finger: 1 + turn / 8)
+    }
+
+    wait(1s - gap)
+    if has_pinches { tab.finger_up(finger: 2 - turn / 8) }
+    if tab.is_enabled("Show all") { tab.click("Show all") }
+    film.push(state_of(tab))
+  }
+
+  expect other.is_enabled("Undo")
+  tab.close()
+  other.close()
+  film
+}
+
+test "at no moment of a pinch do the factory, the saved setup or any tab's Undo show it" {
+  set_time_limit(10m)
+  (untouched, pinched) = (film_of_play(false), film_of_play(true))
+  for i, state in untouched { expect pinched[i] == state }
+}
+
+test "one finger cuts, resizes and moves, quickly or slowly, and each drag is one step" {
+  set_time_limit(10m)
+  (tab, canvas) = (open_factory(has_touch: true), css("canvas"))
+  tab.set_frame_rate(5)
+  is_slow = each(false, true)
+  drags: List<((F64, F64), (F64, F64), (Int, Text))> = [
+    ((540.0, 330.0), (560.0, 330.0), (550, "Notch 20 mm")),
+    ((555.0, 330.0), (543.0, 330.0), (550, "Notch 10 mm")),
+    ((550.0, 150.0), (600.0, 150.0), (600, "Notch 10 mm")),
+  ]
+
+  var earlier = List<List<(Int, Text)>>()
+  for (from, to, notch) in drags {
+    earlier.push(shown_track(tab))
+    (start, end) = (on_canvas(tab, from.0, from.1), on_canvas(tab, to.0, to.1))
+    tab.finger_down(canvas, start.x, start.y)
+    tab.finger_move(canvas, end.x, end.y)
+    if is_slow {
+      wait(410ms)
+      expect shown_track(tab)[1] == notch
+    }
+
+    tab.finger_up()
+    expect shown_track(tab) == [(420, "Wiper 22 mm"), notch]
+  }
+
+  for track in reverse earlier {
+    tab.click("Undo")
+    expect shown_track(tab) == track
+  }
+
+  expect tab.is_disabled("Undo")
+}
+
+test "one finger flicks the toy that it landed on, though that walks on before it lifts" {
+  set_time_limit(10m)
+  tab = open_factory(has_touch: true)
+  at = on_canvas(tab, 314.0, 242.0)
+  tab.finger_down(css("canvas"), at.x, at.y)
+  skip(tab, 1s)
+  tab.finger_up()
+  expect tab.is_enabled("Undo") and card_titles(tab) == ["Wiper 22 mm"]
+}
+
+test "a second finger that comes too late for a pinch calls off the drag" {
+  set_time_limit(10m)
+  (tab, canvas) = (open_factory(has_touch: true), css("canvas"))
+  at = on_canvas(tab, 560.0, 330.0)
+  tab.finger_down(canvas, at.x, at.y)
+  tab.finger_move(canvas, at.x + 20.0, at.y)
+  skip(tab, 410ms)
+  expect card_titles(tab).size == 2
+  tab.finger_down(canvas, at.x - 40.0, at.y, finger: 2)
+  tab.finger_up()
+  tab.finger_up(finger: 2)
+  expect card_titles(tab) == ["Wiper 22 mm"] and tab.is_disabled("Undo")
 }
