@@ -18,12 +18,17 @@ var history = Steps()
 // The histories of the breeds that aren't being sorted now.
 var histories_put_aside = Map<Breed, Steps>()
 
+// A press that has changed nothing yet. `to` is where it has been dragged since.
+data Aim { drag: Drag?, to: Vec? = none }
+var aim: Aim? = none
+
 // Each move of a drag starts again from the setup as it was `before`.
 data Held { drag: Drag, before: Setup }
 var held: Held? = none
 
 live track = game.factory.track
-pub live is_dragging = @held is not none
+pub live is_dragging = @held is not none or @aim?.drag is not none
+pub live has_moved = @aim?.to is not none
 
 pub live selected: Obstacle? = if @selected_id is some(id) {
   @track.obstacles.get(id)
@@ -38,9 +43,10 @@ pub live pointed_toy: ToyId? = if @pointer is some(at) {
 }
 
 // The drag that's under way, or else the one that a press would begin.
-pub live drag: Drag? = match (@held, @pointer) {
-  (some(held), _) => held.drag
-  (none, some(at)) if @pointed_toy is none => Drag.at(at, @tool, @track)
+pub live drag: Drag? = match (@held, @aim, @pointer) {
+  (some(held), _, _) => held.drag
+  (none, some(aim), _) => aim.drag
+  (none, none, some(at)) if @pointed_toy is none => Drag.at(at, @tool, @track)
   else => none
 }
 
@@ -53,16 +59,22 @@ pub live preview: Obstacle? = if @held is none and @drag is some(drag) and drag.
 
 pub fn pick_up(kind: Kind) { (@tool, @selected_id) = (kind, none) }
 
+// This only notes what's under the pointer, since a press may be the start of a pinch.
 pub fn press(at: Vec) {
   release()
   @pointer = at
   @pressed_toy = @pointed_toy
-  if @pressed_toy is not none { return }
-  @selected_id = @drag?.id
-  if @drag is some(drag) {
-    if drag.applied(at, @track) is none { return say_no_room() }
+  if @pressed_toy is none { @aim = Aim { drag: @drag } }
+}
+
+// The latest press has turned out to be no pinch, so the track catches up with it.
+pub fn take_hold() {
+  Aim { drag: aimed, to } = @aim.take() else return
+  @selected_id = aimed?.id
+  if aimed is some(drag) {
+    if drag.applied(drag.from, @track) is none { return say_no_room() }
     @held = Held { drag, before: game.setup }
-    drag_to(at)
+    drag_to(to else drag.from)
   }
 }
 
@@ -85,16 +97,19 @@ pub fn forget_flicks() { @history.forget_flicks() }
 pub fn point(at: Vec) { @pointer = at }
 
 pub fn drag_to(at: Vec) {
+  if edit @aim is some(aim) { aim.to = at }
   if @held is some(held) and held.drag.applied(at, held.before.track) is some(after) {
     game.refit(Setup { ..held.before, track: after })
   }
 }
 
 pub fn release() {
+  @aim = none
   if @held.take() is some(held) and held.before != game.setup { @history.note_change(held.before) }
 }
 
 pub fn cancel() {
+  (@aim, @pressed_toy) = (none, none)
   if @held.take() is some(held) { game.refit(held.before) }
 }
 
@@ -182,7 +197,7 @@ pub fn choose(breed: Breed) {
 
 // Another tab has changed a setup. What this one could undo would now erase that work.
 pub fn follow_other_tab() {
-  (@held, @selected_id) = (none, none)
+  (@aim, @held, @selected_id) = (none, none, none)
   @history = Steps()
   @histories_put_aside.clear()
   game.load_setup()

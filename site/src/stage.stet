@@ -11,6 +11,9 @@ import ./game
 import ./geometry { vec }
 import ./lettering { Lettering }
 
+// A pinch's fingers may land this far apart in time, even if the first is already moving.
+const pinch_time = 400ms
+
 var screen: HTMLCanvasElement? = none
 var has_gpu: Bool? = none
 var viewpoint = Camera {}
@@ -48,11 +51,24 @@ task play {
 fn press(event: PointerEvent) {
   if event.button != 0 { return }
   @pointers.press(event)
-  if @pointers.count() == 1 {
-    bench.press(@viewpoint.place_under(event.x, event.y))
-  } else {
-    bench.cancel()
-  }
+  if @pointers.count() > 1 { return bench.cancel() }
+  bench.press(@viewpoint.place_under(event.x, event.y))
+  if event.touch { wait_for_drag() } else { bench.take_hold() }
+}
+
+// The factory runs on whatever track it has, so a cut can't be made now and taken back later.
+action wait_for_drag() {
+  restart if running
+
+  await sleep(pinch_time)
+  await until bench.has_moved
+  bench.take_hold()
+}
+
+// The picture is small on a phone, so either finger of a pinch may miss it.
+fn mount(canvas: HTMLCanvasElement) {
+  @screen = canvas
+  window.on_pointerdown(event => if not event.is_primary { bench.cancel() })
 }
 
 // There's no motion while a press could still be an unsteady click.
@@ -85,11 +101,12 @@ pub view Stage() {
       aria-label="Toy ankylosaurs rattle from a hopper along a vibrating track."
       tabindex="0"
       style.cursor={@cursor}
-      on.mount={@screen = element}
+      on.mount={mount(element)}
       on.keydown={look_around(event)}
       on.pointerdown={press(event)}
       on.pointermove={move(event)}
       on.pointerup={
+        bench.take_hold()
         if @pointers.lift(event) { bench.click() }
         bench.release()
       }
