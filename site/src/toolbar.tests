@@ -89,3 +89,43 @@ test "keys step through every feed, and stop at each end" {
   tab.press("shift+g")
   expect shown_feed(tab) == "Feed: 4.5 s"
 }
+
+// The place along a ledge's slider at which it gives this size.
+fn slider_x(tab: BrowserTab, size: Int) -> F64 {
+  8.0 + (tab.bounding_box("Drop").width - 16.0) * F64(size - 6) / 42.0
+}
+
+fn grip_slider(tab: BrowserTab) {
+  tab.point_at("Drop", slider_x(tab, tab.value("Drop").to_int() else panic("it's a number")), 8.0)
+  tab.pointer_down()
+}
+
+// The track has to follow the slider through each of these sizes.
+fn slide(tab: BrowserTab, sizes: [Int]) {
+  for size in sizes {
+    tab.point_at("Drop", slider_x(tab, size), 8.0)
+    expect shown_track(tab)[0] == (268, "Ledge {size} mm")
+  }
+}
+
+fn open_paused_ledge() -> BrowserTab {
+  tab = open_factory()
+  for key in ["p", "1", "n"] { tab.press(key) }
+  tab
+}
+
+test "a drag of the slider is one step to undo, and none if it ends where it began" {
+  set_time_limit(10m)
+  tab = open_paused_ledge()
+  drags: List<List<Int>> = [[24, 35, 45, 48], [40, 30, 48]]
+  for sizes in drags {
+    grip_slider(tab)
+    slide(tab, sizes)
+    tab.pointer_up()
+  }
+
+  tab.click("Undo")
+  expect shown_track(tab) == [(268, "Ledge 16 mm"), (420, "Wiper 22 mm")]
+  tab.click("Undo")
+  expect shown_track(tab) == [(420, "Wiper 22 mm")] and tab.is_disabled("Undo")
+}
