@@ -22,8 +22,8 @@ var histories_put_aside = Map<Breed, Steps>()
 data Aim { drag: Drag?, to: Vec? = none }
 var aim: Aim? = none
 
-// Each move of a drag starts again from the setup as it was `before`.
-data Held { drag: Drag, before: Setup }
+// Each move of a drag starts again from the setup as it was `before`. The slider's has no `drag`.
+data Held { drag: Drag?, before: Setup }
 var held: Held? = none
 
 live track = game.factory.track
@@ -98,9 +98,22 @@ pub fn point(at: Vec) { @pointer = at }
 
 pub fn drag_to(at: Vec) {
   if edit @aim is some(aim) { aim.to = at }
-  if @held is some(held) and held.drag.applied(at, held.before.track) is some(after) {
+  if @held is some(held) and held.drag?.applied(at, held.before.track) is some(after) {
     game.refit(Setup { ..held.before, track: after })
   }
+}
+
+pub fn grip_slider() {
+  release()
+  @held = Held { drag: none, before: game.setup }
+}
+
+// If something else has ended the slider's drag, the rest of it does nothing, as in the picture.
+pub fn slide_to(size: Int) {
+  (some(_), some(id), some(was)) = (@held, @selected_id, @selected) else return
+  var changed = game.setup
+  _ = changed.track.fit_near(id, Obstacle(was.kind, was.at, size))
+  game.refit(changed)
 }
 
 pub fn release() {

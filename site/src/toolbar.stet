@@ -1,4 +1,5 @@
 // The controls under the picture, and the keys that do the same.
+import browser
 import icons { Icon }
 import widgets/menus
 import widgets/shortcuts { Command }
@@ -167,8 +168,32 @@ view TrialProgress() {
   </div>
 }
 
+// The pointers that are down on the slider. With none, it's being moved by a key.
+var on_slider = Set<Int>()
+
+fn grip_slider(event: PointerEvent) {
+  if event.button != 0 { return }
+  @on_slider.add(event.id)
+  bench.grip_slider()
+}
+
+fn move_slider(size: Int) {
+  if not @on_slider.is_empty() { return bench.slide_to(size) }
+  bench.adjust(size: size - (bench.selected?.size else size))
+}
+
+// The window is asked, since a key may have taken the slider away in the middle of its drag.
+fn listen_for_lifts() {
+  window.on_pointerup(event => lift(event.pointer_id))
+  window.on_pointercancel(event => lift(event.pointer_id))
+}
+
+fn lift(pointer: Int) {
+  if @on_slider.swap_remove(pointer) { bench.release() }
+}
+
 view Adjuster() {
-  <div class="adjuster">
+  <div class="adjuster" on.mount={listen_for_lifts()}>
     if bench.selected is some(obstacle) {
       kind = obstacle.kind
       <label>
@@ -178,7 +203,8 @@ view Adjuster() {
           min={kind.smallest}
           max={kind.largest}
           value={obstacle.size}
-          on.input={bench.adjust(size: value - (bench.selected?.size else value))}
+          on.pointerdown={grip_slider(event)}
+          on.input={move_slider(value)}
           key={kind}
         />
       </label>
