@@ -1,4 +1,5 @@
 import test_tabs { BrowserTab, css, open_blank_tab, wait }
+import ./looking { run_trial }
 
 with test_tabs
 
@@ -29,4 +30,27 @@ test "on a small phone Help opens at its heading, and scrolls down to its last b
   tab.scroll_by(css("dialog"), 0.0, 2000.0)
   wait(500ms)
   expect is_in_sight(tab, "Back to work")
+}
+
+test "in any window, each dialog opens with its heading and the focus in sight, and Enter closes it" {
+  set_time_limit(10m)
+  tab = open_phone(1000, 660)
+  for _ in 0..4 {
+    tab.press("g")
+    run_trial(tab)
+  }
+
+  tab.click("Dismiss")
+  ways: List<List<Text>> = [["Help"], ["Log"], ["Log", css(".lines li:last-child .line")]]
+  for (width, height) in [(1000, 660), (568, 280), (740, 360), (320, 480), (390, 800)] {
+    tab.resize(width, height)
+    for buttons in ways {
+      for button in buttons { tab.click(button) }
+      wait(500ms)
+      expect is_in_sight(tab, css("dialog:last-of-type h2")) and is_in_sight(tab, css(":focus"))
+      tab.press("enter")
+      expect tab.count(css("dialog")) == buttons.size - 1
+      tab.press("escape")
+    }
+  }
 }
