@@ -42,6 +42,7 @@ footer .controls { --gap: 0.25rem; flex: 1 1 auto; }
 footer .icon[aria-pressed="true"] { color: #101c23; background: #ffc531; }
 .toasts { --toasts-inset: auto 1rem 7rem auto; }
 
+dialog h2:focus-visible { outline: none; }
 .log h2, .log h3, .log p, .report h2, .report p { margin: 0; }
 .log { width: 40rem; }
 .log .line { display: block; flex: 1; text-align: left; }

@@ -12,7 +12,10 @@ import ./toolbar { commands }
 pub view Help(on.close) {
   <Dialog aria-label="How to play" on.close={on.close()}>
     <div class="stack">
-      <h2>"Fill {box_count} boxes, right side up"</h2>
+      // A dialog opens scrolled to whatever has the focus.
+      <h2 tabindex="-1" autofocus on.keydown.enter.prevent={if not event.repeat { on.close() }}>
+        "Fill {box_count} boxes, right side up"
+      </h2>
       <p>
         "A toy is correct if it crosses the beam head first, within {tolerance_degrees.to_fixed(0)}° of level. "
         "Fit obstacles that get rid of the other three poses, or turn them over. "
@@ -76,7 +79,7 @@ pub view Help(on.close) {
         <shortcuts.Sheet commands={commands}/>
         <p>"Tab to the picture to zoom with + and -, and to look around with the arrows."</p>
       </details>
-      <button class="primary" autofocus on.click={on.close()}>"Back to work"</button>
+      <button class="primary" on.click={on.close()}>"Back to work"</button>
     </div>
   </Dialog>
 }
