@@ -1,6 +1,7 @@
-import test_tabs { BrowserTab, css, open_tab, wait }
+import test_tabs { BrowserTab, becomes_true, css, open_tab, wait }
 import ./looking {
-  drag, finish_trial, open_dumpling, open_factory, pick_feed, run_trial, shown_feed, shown_track,
+  drag, finish_trial, fit_foremans_track, open_dumpling, open_factory, pick_feed, run_trial,
+  shown_feed, shown_track,
 }
 
 with test_tabs
@@ -213,4 +214,33 @@ test "a trial that ends behind the log or a report is announced once they're clo
   expect tab.has_text(css(".report"), "Feed: 3 s")
   tab.press("escape")
   expect tab.count(css(".toast")) == 0
+}
+
+test "a shelf that fills behind the log earns its stars at once, and its notice waits" {
+  set_time_limit(10m)
+  tab = open_factory()
+  tab.set_frame_rate(4)
+  tab.click("Dumpling ☆☆☆")
+  fit_foremans_track(tab)
+  tab.press("f")
+  expect becomes_true(30s, () => tab.is_visible("11 boxed"))
+  for key in ["p", "f"] { tab.press(key) }
+  for _ in 0..4 {
+    tab.press("g")
+    run_trial(tab)
+  }
+
+  for key in ["p", "l"] { tab.press(key) }
+  expect becomes_true(30s, () => tab.texts(css(".figures p"))[2] == "12 boxed")
+  expect tab.texts(css(".stars"))[1] == "★★☆"
+  expect tab.count(css(".fit")) == 5
+  for button in [css(".pinned .fit")]
+      + List.filled_by(4, i => css(".lines li:nth-child({i + 1}) .fit")) {
+    tab.hover(button)
+  }
+
+  expect tab.texts(css(".toast")).is_empty()
+  wait(8s)
+  tab.click("Close")
+  expect tab.count(css(".toast"), showing: "★★☆ 12 of 12 correct") == 1
 }
