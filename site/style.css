@@ -41,6 +41,10 @@ footer .controls { --gap: 0.25rem; flex: 1 1 auto; }
 .zoom > * { position: static; }
 footer .icon[aria-pressed="true"] { color: #101c23; background: #ffc531; }
 .toasts { --toasts-inset: auto 1rem 7rem auto; }
+.toast button:empty, .toast button:empty + kbd { display: none; }
+
+/* Stet's own notices, such as that of a failed save, stay until they're dismissed, so they can wait unseen. */
+:root:has(.log, .report) #notices { display: none; }
 
 dialog h2:focus-visible { outline: none; }
 .log h2, .log h3, .log p, .report h2, .report p { margin: 0; }

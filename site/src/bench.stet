@@ -1,10 +1,10 @@
 // The player's hands: the tool that they hold, the drag that's under way, and what can be undone.
-import widgets/toasts
 import ./breeds { Breed }
 import ./cutting { Drag }
 import ./game
 import ./geometry { Vec }
 import ./ledger { ToyId }
+import ./messages
 import ./setup { Feed, Setup }
 import ./steps { Steps }
 import ./track { Kind, Obstacle, first_site, most_drop, spacing }
@@ -129,7 +129,8 @@ pub fn cancel() {
 pub fn leave() { @pointer = none }
 
 fn say_no_room() {
-  toasts.show(
+  messages.say(
+    :no_room,
     "There's no room. Obstacles stand {spacing} mm apart, and ledges share {most_drop} mm of drop."
   )
 }
@@ -183,7 +184,7 @@ pub fn undo_last() {
   match step {
     :change(earlier) => game.refit(earlier)
     :flick(made) => if not game.take_back(made) {
-      toasts.show("It's too late to take back that flick. The toy is in its box.")
+      messages.say(:late_undo, "It's too late to take back that flick. The toy is in its box.")
     }
   }
 }

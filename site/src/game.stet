@@ -1,9 +1,9 @@
 // The factory that's on the page, and what the player can do to it.
-import widgets/toasts
 import ./bench
 import ./breeds { Breed }
 import ./factory { Factory, Flick, step_seconds }
 import ./ledger { ToyId, box_count }
+import ./messages
 import ./orders { order_for, stars_for }
 import ./records
 import ./setup { Setup }
@@ -60,9 +60,9 @@ fn award_stars() {
   correct = @factory.ledger.correct
   stars = stars_for(correct, @batch_seconds, @order.par)
   records.note(@breed, stars)
-  toasts.show(
+  messages.say(
+    :shelf,
     "{records.star_row(stars)} {correct} of {box_count} correct, in {@batch_seconds} s.",
-    duration: 7s,
   )
 }
 

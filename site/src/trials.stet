@@ -2,9 +2,9 @@
 import page
 import storage
 import worker
-import widgets/toasts
 import ./breeds { Breed }
 import ./logbook { Entry }
+import ./messages
 import ./orders { order_for }
 import ./report { Report, trial_size }
 import ./setup { Setup }
@@ -32,7 +32,7 @@ pub action run(breed: Breed, setup: Setup) {
 
   @latest_progress = Progress { breed }
   var kept = await worker.keep(() => Trial(breed, setup))
-    else return toasts.show("The trial couldn't start. Try reloading the page.", kind: :error)
+    else return messages.say(:failed_trial, "The trial couldn't start. Try reloading the page.")
   for toys in toys_a_turn..=trial_size by toys_a_turn {
     await kept.run((edit it) => it.run_until(toys))
     @latest_progress = Progress { breed, toys }
@@ -51,21 +51,14 @@ fn note(found: Report) {
 
   entry = Entry.after(@entries, page.uuid(), u64(max(Clock.now().ms(), 0)), found)
   @saved.set(entry.id, entry)
-  @unannounced = News { entry, is_record: record_of(found.breed) == entry }
+  announce(found, record_of(found.breed) == entry)
 }
 
-data News { entry: Entry, is_record: Bool }
-var unannounced: News? = none
+// Play goes on, so the report is only offered.
+action announce(found: Report, is_record: Bool) {
+  restart if running
 
-// Play goes on, so the report is only offered. A toast would cover the log or a report, so it
-// stands aside until they're closed.
-task announce {
-  run while not trial_log.is_showing and @unannounced is some(news)
-  restart on @unannounced
-
-  found = news.entry.report
-  cheer = if news.is_record { " That's a record!" } else { "" }
+  cheer = if is_record { " That's a record!" } else { "" }
   words = "{order_for(found.breed).title}'s trial: {found.summary()}.{cheer}"
-  if await toasts.show_with_button(words, "Report") { trial_log.open_report(found) }
-  @unannounced = none
+  if await messages.offer(:trial, words, "Report") { trial_log.open_report(found) }
 }

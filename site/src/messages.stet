@@ -1,0 +1,39 @@
+// The page's notices. A toast would cover the log or a report, so they all come through here, and
+// stand aside until those are closed.
+import widgets/toasts
+import ./trial_log
+
+pub table Topic | kind: toasts.Kind | duration: Duration {
+  shelf         | :info             | 7s
+  trial         | :info             | 10s
+  failed_trial  | :error            | 5s
+  no_room       | :info             | 5s
+  late_undo     | :info             | 5s
+}
+
+// It takes the place of any earlier notice on its topic. Only a toast that has a button can be
+// taken down, so this one has an empty button, which style.css hides.
+pub action say(topic: Topic, words: Text) {
+  restart if running for topic
+
+  _ = await offer(topic, words, "")
+}
+
+// Waits until the notice has had its time or been dismissed. Returns true if its button was
+// pressed.
+pub fn offer(topic: Topic, words: Str, button: Str) -> Bool {
+  loop {
+    await until not trial_log.is_showing
+    answer: Bool? = await race(
+      () => some(
+        await toasts.show_with_button(words, button, kind: topic.kind, duration: topic.duration)
+      ),
+      () => {
+        await until trial_log.is_showing
+        none
+      },
+    )
+
+    if answer is some(is_pressed) { return is_pressed }
+  }
+}
