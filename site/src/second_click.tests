@@ -88,17 +88,15 @@ fn middle_of(tab: BrowserTab, target: Str) -> Vec {
 
 // All that the page shows, but for a tooltip, which only takes a resting pointer.
 fn state_of(tab: BrowserTab) -> List<Text> {
-  tab.texts(css("header, .stage, footer, dialog, .toast, [aria-pressed=true]"))
+  tab.texts(css("header, .stage, footer, dialog, [role=menu], .toast, [aria-pressed=true]"))
 }
 
-// The first hit has to close something. Unsteady ones in the next half second change nothing that
-// the page shows. One after that does, so there was something beneath to be spared.
-fn expect_one_hit_to_count(tab: BrowserTab, hand: Hand, place: Vec) {
-  covers = css("dialog, [role=menu], .toast, .trial")
-  open = tab.count(covers)
+// The first hit has to bring the page back to how it is when it's `closed`, and unsteady ones in
+// the next half second have to leave it so. One after that doesn't, so there was something to be
+// spared.
+fn expect_one_hit_to_count(tab: BrowserTab, hand: Hand, place: Vec, closed: List<Text>) {
   hit(tab, hand, place)
-  expect tab.count(covers) < open
-  closed = state_of(tab)
+  expect state_of(tab) == closed
   for (pause, slip) in [(0ms, vec(0.0, 0.0)), (490ms, vec(6.0, -4.0))] {
     wait(pause)
     hit(tab, hand, place + slip)
@@ -140,13 +138,21 @@ test "whatever closes at a click or a tap, the next half second's spare what it 
   ]
 
   for (openers, closer) in ways {
-    for opener in openers { tab.click(opener) }
-    expect_one_hit_to_count(tab, hand, middle_of(tab, closer))
-    for key in ["escape", "ctrl+z"] { tab.press(key) }
+    var closed = List<Text>()
+    for opener in openers {
+      closed = state_of(tab)
+      tab.click(opener)
+    }
+
+    expect_one_hit_to_count(tab, hand, middle_of(tab, closer), closed)
+
+    // The late hit may have opened, cut or chosen something.
+    for key in ["escape", "ctrl+z", "2"] { tab.press(key) }
   }
 
+  unannounced = state_of(tab)
   run_trial(tab)
-  expect_one_hit_to_count(tab, hand, middle_of(tab, "Dismiss"))
+  expect_one_hit_to_count(tab, hand, middle_of(tab, "Dismiss"), unannounced)
 }
 
 test "a double click or tap outside a dialog or a menu closes it, and spares any control beneath" {
@@ -165,8 +171,9 @@ test "a double click or tap outside a dialog or a menu closes it, and spares any
     ]
 
     for place in places {
+      closed = state_of(tab)
       tab.click(opener)
-      expect_one_hit_to_count(tab, hand, place)
+      expect_one_hit_to_count(tab, hand, place, closed)
     }
 
     tab.press("x")
