@@ -131,7 +131,7 @@ pub fn leave() { @pointer = none }
 fn say_no_room() {
   messages.say(
     :no_room,
-    "There's no room. Obstacles stand {spacing} mm apart, and ledges share {most_drop} mm of drop."
+    "There's no room. Obstacles stand {spacing} mm apart, and ledges share {most_drop} mm of drop.",
   )
 }
 
