@@ -1,5 +1,5 @@
 import test_tabs { BrowserTab, css, open_blank_tab, wait }
-import ./looking { run_trial }
+import ./looking { open_factory, run_trial, shown_feed, shown_track }
 
 with test_tabs
 
@@ -53,4 +53,18 @@ test "in any window, each dialog opens with its heading and the focus in sight, 
       tab.press("escape")
     }
   }
+}
+
+test "the game's keys do nothing while Help is open" {
+  set_time_limit(10m)
+  tab = open_factory()
+  tab.click("Help")
+  for key in ["n", "g", "p", "l", "r"] { tab.press(key) }
+  expect tab.count(css("dialog")) == 1 and tab.has_text(css("dialog"), "Fill 12 boxes")
+  tab.press("escape")
+  expect shown_track(tab) == [(420, "Wiper 22 mm")] and shown_feed(tab) == "Feed: Full"
+  expect tab.attribute("Pause", "aria-pressed") == "false"
+  expect tab.is_disabled("Undo") and tab.is_enabled("Trial")
+  tab.press("n")
+  expect shown_track(tab) == [(268, "Notch 22 mm"), (420, "Wiper 22 mm")]
 }

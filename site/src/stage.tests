@@ -1,6 +1,9 @@
 import random
 import test_tabs { BrowserTab, css, wait }
-import ./looking { card_titles, drag, hue_at, on_canvas, open_factory, redraw, shown_track, skip }
+import ./looking {
+  card_titles, drag, hue_at, on_canvas, open_factory, pick_feed, point_at, redraw, shown_feed,
+  shown_track, skip,
+}
 
 with test_tabs
 
@@ -256,4 +259,65 @@ test "a second finger that comes too late for a pinch calls off the drag" {
   tab.finger_up()
   tab.finger_up(finger: 2)
   expect card_titles(tab) == ["Wiper 22 mm"] and tab.is_disabled("Undo")
+}
+
+test "a touch that's interrupted in the picture leaves no cut, no step and nothing saved" {
+  set_time_limit(10m)
+  (tab, canvas) = (open_factory(has_touch: true), css("canvas"))
+  tab.press("p")
+  (start, end) = (on_canvas(tab, 540.0, 330.0), on_canvas(tab, 570.0, 330.0))
+  tab.finger_down(canvas, start.x, start.y)
+  tab.finger_move(canvas, end.x, end.y)
+  skip(tab, 500ms)
+  expect shown_track(tab) == [(420, "Wiper 22 mm"), (555, "Notch 30 mm")]
+  tab.cancel_touch()
+  expect shown_track(tab) == [(420, "Wiper 22 mm")] and tab.is_disabled("Undo")
+  tab.reload()
+  wait(50ms)
+  expect shown_track(tab) == [(420, "Wiper 22 mm")]
+}
+
+test "another tab's change ends a drag where it stands, and leaves no step for it" {
+  set_time_limit(10m)
+  (tab, other) = (open_factory(), open_factory())
+  tab.press("p")
+  point_at(tab, 540.0, 330.0)
+  tab.pointer_down()
+  point_at(tab, 570.0, 330.0)
+  pick_feed(other, "2.5 s")
+  point_at(tab, 552.0, 330.0)
+  tab.pointer_up()
+  for shown in [tab, other] {
+    expect shown_track(shown) == [(420, "Wiper 22 mm"), (555, "Notch 30 mm")]
+    expect shown_feed(shown) == "Feed: 2.5 s"
+  }
+
+  expect tab.is_disabled("Undo") and other.is_enabled("Undo")
+}
+
+test "a click where there's no room cuts nothing and is no step, and two give one notice" {
+  set_time_limit(10m)
+  tab = open_factory()
+  for key in ["p", "n", "n", "n"] { tab.press(key) }
+  full = shown_track(tab)
+  expect full
+    == [(268, "Notch 22 mm"), (420, "Wiper 22 mm"), (516, "Notch 22 mm"), (612, "Notch 22 mm")]
+  drag(tab, (345.0, 330.0), (345.0, 330.0))
+  skip(tab, 1s)
+  drag(tab, (345.0, 330.0), (345.0, 330.0))
+  expect shown_track(tab) == full
+  expect tab.texts(css(".toast")).map(notice => notice.starts_with("There's no room.")) == [true]
+  tab.click("Undo")
+  expect shown_track(tab) == full[..3]
+}
+
+test "a right click cuts nothing, where a left one does" {
+  set_time_limit(10m)
+  tab = open_factory()
+  for key in ["p", "c", "x"] { tab.press(key) }
+  point_at(tab, 400.0, 216.0)
+  tab.right_click(css("canvas"))
+  expect shown_track(tab).is_empty()
+  drag(tab, (400.0, 216.0), (400.0, 216.0))
+  expect shown_track(tab) == [(400, "Notch 22 mm")]
 }

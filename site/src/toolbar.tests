@@ -236,3 +236,27 @@ test "a tap on the slider is one step, and so is a drag past the ledges' limit o
 
   expect tab.is_disabled("Undo")
 }
+
+test "a touch that's interrupted on the slider keeps its size, as one step" {
+  set_time_limit(10m)
+  tab = open_factory(has_touch: true)
+  for key in ["p", "1", "n"] { tab.press(key) }
+  tab.finger_down("Drop", slider_x(tab, 16), 8.0)
+  tab.finger_move("Drop", slider_x(tab, 30), 8.0)
+  tab.cancel_touch()
+  expect shown_track(tab)[0] == (268, "Ledge 30 mm") and tab.value("Drop") == "30"
+  tab.click("Undo")
+  expect shown_track(tab)[0] == (268, "Ledge 16 mm") and tab.value("Drop") == "16"
+}
+
+test "a held key repeats, and each repeat is a step" {
+  set_time_limit(10m)
+  tab = open_factory()
+  for key in ["p", "c"] { tab.press(key) }
+  tab.key_down("w")
+  for _ in 0..3 { tab.key_repeat("w") }
+  tab.key_up("w")
+  expect shown_track(tab) == [(420, "Wiper 26 mm")]
+  tab.click("Undo")
+  expect shown_track(tab) == [(420, "Wiper 25 mm")]
+}
