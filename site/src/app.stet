@@ -3,14 +3,14 @@ import widgets/shortcuts
 import widgets/toasts
 import widgets/tooltips
 import ./card_board { CardBoard }
+import ./dialogs
 import ./help { Help }
 import ./scoreboard { BreedPicker, Scoreboard }
 import ./second_click
 import ./stage { Stage }
 import ./toolbar { Toolbar, commands, perform }
-import ./trial_log
+import ./trial_log { LogDialog, ReportDialog }
 
-var shows_help = false
 var keys = shortcuts.Listener()
 
 view Page() {
@@ -21,15 +21,18 @@ view Page() {
   >
     <header>
       <h1>"Right Side " <span>"Up"</span></h1>
-      <button class="ghost" on.click={@shows_help = true}>"Help"</button>
+      <button class="ghost" on.click={dialogs.open_help()}>"Help"</button>
       <BreedPicker/>
       <div class="scoreboard"><Scoreboard/></div>
     </header>
     <Stage/>
     <CardBoard/>
     <Toolbar/>
-    if @shows_help { <Help on.close={@shows_help = false}/> }
-    <trial_log.Dialogs/>
+    if dialogs.is_help_open { <Help on.close={dialogs.close_help()}/> }
+    if dialogs.is_log_open { <LogDialog on.close={dialogs.close_log()}/> }
+    if dialogs.opened_report is some(found) {
+      <ReportDialog found={found} on.close={dialogs.close_report()}/>
+    }
     <toasts.ToastList/>
     <tooltips.Tooltips/>
   </main>

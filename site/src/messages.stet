@@ -1,7 +1,7 @@
 // The page's notices. A toast would cover the log or a report, so they all come through here, and
 // stand aside until those are closed.
 import widgets/toasts
-import ./trial_log
+import ./dialogs
 
 pub table Topic | kind: toasts.Kind | duration: Duration {
   shelf         | :info             | 7s
@@ -10,6 +10,8 @@ pub table Topic | kind: toasts.Kind | duration: Duration {
   no_room       | :info             | 5s
   late_undo     | :info             | 5s
 }
+
+live must_stand_aside = dialogs.is_log_open or dialogs.opened_report is not none
 
 // It takes the place of any earlier notice on its topic. Only a toast that has a button can be
 // taken down, so this one has an empty button, which style.css hides.
@@ -23,13 +25,13 @@ pub action say(topic: Topic, words: Text) {
 // pressed.
 pub fn offer(topic: Topic, words: Str, button: Str) -> Bool {
   loop {
-    await until not trial_log.is_showing
+    await until not @must_stand_aside
     answer: Bool? = await race(
       () => some(
         await toasts.show_with_button(words, button, kind: topic.kind, duration: topic.duration)
       ),
       () => {
-        await until trial_log.is_showing
+        await until @must_stand_aside
         none
       },
     )

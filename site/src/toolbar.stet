@@ -4,13 +4,13 @@ import icons { Icon }
 import widgets/menus
 import widgets/shortcuts { Command }
 import ./bench
+import ./dialogs
 import ./game
 import ./orders { order_for }
 import ./report { trial_size }
 import ./setup { Feed }
 import ./stage { ZoomButtons }
 import ./track { Kind }
-import ./trial_log
 import ./trials
 
 pub type Action =
@@ -64,7 +64,7 @@ pub fn perform(chosen: Action) {
     :step_feed(steps) => bench.set_feed(game.setup.feed.stepped(steps))
     :run_trial => trials.run(game.breed, game.setup)
     :cancel_trial => trials.cancel()
-    :open_log => trial_log.open()
+    :open_log => dialogs.open_log()
     :undo => bench.undo_last()
     :flick => bench.flick_leader()
     :pause => game.toggle_pause()
@@ -109,7 +109,7 @@ pub view Toolbar() {
       >
         "Trial"
       </button>
-      <button class="ghost" on.click={trial_log.open()}>"Log"</button>
+      <button class="ghost" on.click={dialogs.open_log()}>"Log"</button>
       <TrialProgress/>
       <button
         class="ghost icon end"

@@ -5,27 +5,14 @@ import extra/data_table
 import widgets/dialog { Dialog }
 import ./bench
 import ./body { Pose }
+import ./dialogs
 import ./game
 import ./logbook { most_lines }
 import ./orders { order_for }
 import ./report { Report, Tally, trial_size }
 import ./trials
 
-var is_log_open = false
-var opened_report: Report? = none
-pub live is_showing = @is_log_open or @opened_report is not none
-
-pub fn open() { @is_log_open = true }
-pub fn open_report(found: Report) { @opened_report = found }
-
-pub view Dialogs() {
-  if @is_log_open { <LogDialog on.close={@is_log_open = false}/> }
-  if @opened_report is some(found) {
-    <ReportDialog found={found} on.close={@opened_report = none}/>
-  }
-}
-
-view LogDialog(on.close) {
+pub view LogDialog(on.close) {
   live lines = trials.lines_of(game.breed)
 
   <Dialog class="log" aria-label="Log" on.close={on.close()}>
@@ -58,7 +45,7 @@ view Heading(title: Str, on.close) {
 
 view Line(found: Report, on.fit) {
   <li>
-    <button class="plain line" aria-haspopup="dialog" on.click={open_report(found)}>
+    <button class="plain line" aria-haspopup="dialog" on.click={dialogs.open_report(found)}>
       <b>"{found.summary()} "<Icon name={icons.chevron_right}/></b>
       <small>{describe_setup(found)}</small>
     </button>
@@ -104,7 +91,7 @@ fn columns_for(found: Report) -> List<data_table.Column> {
   columns
 }
 
-view ReportDialog(found: Report, on.close) {
+pub view ReportDialog(found: Report, on.close) {
   live rows =
     Pose.all.map(pose => Row(pose.label, found.row(pose))) + [Row("Total", found.totals())]
   live columns = columns_for(found)

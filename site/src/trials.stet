@@ -3,13 +3,13 @@ import page
 import storage
 import worker
 import ./breeds { Breed }
+import ./dialogs
 import ./logbook { Entry }
 import ./messages
 import ./orders { order_for }
 import ./report { Report, trial_size }
 import ./setup { Setup }
 import ./trial { Trial }
-import ./trial_log
 
 // Progress is shown each time that this many more toys have met their fates.
 const toys_a_turn = 2
@@ -60,5 +60,5 @@ action announce(found: Report, is_record: Bool) {
 
   cheer = if is_record { " That's a record!" } else { "" }
   words = "{order_for(found.breed).title}'s trial: {found.summary()}.{cheer}"
-  if await messages.offer(:trial, words, "Report") { trial_log.open_report(found) }
+  if await messages.offer(:trial, words, "Report") { dialogs.open_report(found) }
 }
