@@ -1,22 +1,18 @@
-// The player's hands: the tool that they hold, the drag that's under way, and what can be undone.
+// The player's hands: the tool that they hold, and the drag that's under way.
 import ./breeds { Breed }
 import ./cutting { Drag }
 import ./game
 import ./geometry { Vec }
+import ./history
 import ./ledger { ToyId }
 import ./messages
 import ./setup { Feed, Setup }
-import ./steps { Steps }
 import ./track { Kind, Obstacle, first_site, most_drop, spacing }
 
 pub var tool = Kind.notch
 var selected_id: Int? = none
 var pointer: Vec? = none
 var pressed_toy: ToyId? = none
-var history = Steps()
-
-// The histories of the breeds that aren't being sorted now.
-var histories_put_aside = Map<Breed, Steps>()
 
 // A press that has changed nothing yet. `to` is where it has been dragged since.
 data Aim { drag: Drag?, to: Vec? = none }
@@ -80,19 +76,12 @@ pub fn take_hold() {
 
 // The latest press has turned out to be a click. Its toy may have walked from under it by now.
 pub fn click() {
-  if @pressed_toy.take() is some(toy) { flick(toy) }
+  if @pressed_toy.take() is some(toy) { history.flick(toy) }
 }
 
 pub fn flick_leader() {
-  if game.factory.leading_toy() is some(toy) { flick(toy) }
+  if game.factory.leading_toy() is some(toy) { history.flick(toy) }
 }
-
-fn flick(toy: ToyId) {
-  if game.flick(toy) is some(made) { @history.note_flick(made) }
-}
-
-// A flick can only be taken back in its own batch.
-pub fn forget_flicks() { @history.forget_flicks() }
 
 pub fn point(at: Vec) { @pointer = at }
 
@@ -118,7 +107,7 @@ pub fn slide_to(size: Int) {
 
 pub fn release() {
   @aim = none
-  if @held.take() is some(held) and held.before != game.setup { @history.note_change(held.before) }
+  if @held.take() is some(held) { history.note_change(held.before, game.setup) }
 }
 
 pub fn cancel() {
@@ -140,7 +129,7 @@ fn change(make: fn(edit Setup)) {
   release()
   var changed = game.setup
   make(edit changed)
-  if changed != game.setup { @history.note_change(game.setup) }
+  history.note_change(game.setup, changed)
   game.refit(changed)
 }
 
@@ -176,17 +165,9 @@ pub fn remove_selected() {
 
 pub fn set_feed(feed: Feed) { change((edit changed) => changed.feed = feed) }
 
-pub live can_undo = @history.can_undo()
-
 pub fn undo_last() {
   release()
-  step = @history.pop(game.setup) else return
-  match step {
-    :change(earlier) => game.refit(earlier)
-    :flick(made) => if not game.take_back(made) {
-      messages.say(:late_undo, "It's too late to take back that flick. The toy is in its box.")
-    }
-  }
+  history.undo()
 }
 
 pub fn fit_answer() { fit(Setup { track: game.order.answer, feed: :full }) }
@@ -203,16 +184,12 @@ pub fn choose(breed: Breed) {
   if breed == game.breed { return }
   release()
   @selected_id = none
-  forget_flicks()
-  @histories_put_aside[game.breed] = @history
-  @history = @histories_put_aside.swap_remove(breed) else Steps()
   game.switch_to(breed)
 }
 
 // Another tab has changed a setup. What this one could undo would now erase that work.
 pub fn follow_other_tab() {
   (@aim, @held, @selected_id) = (none, none, none)
-  @history = Steps()
-  @histories_put_aside.clear()
+  history.clear()
   game.load_setup()
 }

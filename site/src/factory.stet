@@ -24,8 +24,8 @@ pub const exit = 732.0
 // How long a full shelf is left to be admired, from when its last box was filled.
 const display_seconds = 4.5
 
-// The batch began at the time `began_at`. Once it has a `ships_at`, no more toys join it. The wheel
-// last took a toy at the time `taken_at`.
+// Batches are numbered from 0, and this `batch` began at the time `began_at`. Once it has a
+// `ships_at`, no more toys join it. The wheel last took a toy at the time `taken_at`.
 pub type Factory {
   pub readonly breed: Breed,
   pub readonly track: Track,
@@ -34,6 +34,7 @@ pub type Factory {
   pub readonly gauges: Gauges = Gauges(),
   pub readonly toys: List<Toy>,
   pub readonly time: F64 = 0.0,
+  pub readonly batch: Int = 0,
   began_at: F64 = 0.0,
   pub readonly ships_at: F64? = none,
   taken_at: F64? = none,
@@ -496,5 +497,5 @@ fn Factory.begin_batch(edit self) {
     @toys[boxed.toy] = Toy(hopper.poured(turn, edit @rng), @time)
   }
 
-  (@began_at, @ships_at) = (@time, none)
+  (@batch, @began_at, @ships_at) = (@batch + 1, @time, none)
 }

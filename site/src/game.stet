@@ -1,5 +1,4 @@
 // The factory that's on the page, and what the player can do to it.
-import ./bench
 import ./breeds { Breed }
 import ./factory { Factory, Flick, step_seconds }
 import ./ledger { ToyId, box_count }
@@ -22,6 +21,7 @@ var unspent_seconds = 0.0
 
 pub live is_untouched = @factory.track == opening_track
 pub live breed = @factory.breed
+pub live batch = @factory.batch
 pub live setup = Setup { track: @factory.track, feed: @factory.feed }
 pub live order = order_for(@breed)
 pub live batch_seconds = @factory.batch_seconds().to_int_clamped()
@@ -48,10 +48,9 @@ pub fn advance(seconds: F64) {
   if @is_paused { return }
   @unspent_seconds += min(seconds, longest_frame) * if @is_hurried { hurried_rate } else { 1.0 }
   while @unspent_seconds >= step_seconds {
-    (was_full, was_shipping) = (@factory.ledger.is_full(), @factory.ships_at is not none)
+    was_full = @factory.ledger.is_full()
     @factory.step()
     if @factory.ledger.is_full() and not was_full { award_stars() }
-    if was_shipping and @factory.ships_at is none { bench.forget_flicks() }
     @unspent_seconds -= step_seconds
   }
 }

@@ -6,6 +6,7 @@ import widgets/shortcuts { Command }
 import ./bench
 import ./dialogs
 import ./game
+import ./history
 import ./orders { order_for }
 import ./report { trial_size }
 import ./setup { Feed }
@@ -115,7 +116,7 @@ pub view Toolbar() {
         class="ghost icon end"
         aria-label="Undo"
         data-tip="Undo"
-        disabled={not bench.can_undo}
+        disabled={not history.can_undo}
         on.click={bench.undo_last()}
       >
         <Icon name={icons.undo_2}/>
