@@ -10,7 +10,6 @@ import ./setup { Feed, Setup }
 import ./track { Kind, Obstacle, first_site, most_drop, spacing }
 
 pub var tool = Kind.notch
-var selected_id: Int? = none
 var pointer: Vec? = none
 var pressed_toy: ToyId? = none
 
@@ -25,12 +24,6 @@ var held: Held? = none
 live track = game.factory.track
 pub live is_dragging = @held is not none or @aim?.drag is not none
 pub live has_moved = @aim?.to is not none
-
-pub live selected: Obstacle? = if @selected_id is some(id) {
-  @track.obstacles.get(id)
-} else {
-  none
-}
 
 pub live pointed_toy: ToyId? = if @pointer is some(at) {
   game.factory.loose_toy_at(at)
@@ -53,7 +46,10 @@ pub live preview: Obstacle? = if @held is none and @drag is some(drag) and drag.
   none
 }
 
-pub fn pick_up(kind: Kind) { (@tool, @selected_id) = (kind, none) }
+pub fn pick_up(kind: Kind) {
+  @tool = kind
+  game.select(none)
+}
 
 // This only notes what's under the pointer, since a press may be the start of a pinch.
 pub fn press(at: Vec) {
@@ -66,7 +62,7 @@ pub fn press(at: Vec) {
 // The latest press has turned out to be no pinch, so the track catches up with it.
 pub fn take_hold() {
   Aim { drag: aimed, to } = @aim.take() else return
-  @selected_id = aimed?.id
+  game.select(aimed?.id)
   if aimed is some(drag) {
     if drag.applied(drag.from, @track) is none { return say_no_room() }
     @held = Held { drag, before: game.setup }
@@ -99,7 +95,7 @@ pub fn grip_slider() {
 
 // If something else has ended the slider's drag, the rest of it does nothing, as in the picture.
 pub fn slide_to(size: Int) {
-  (some(_), some(id), some(was)) = (@held, @selected_id, @selected) else return
+  (some(_), some(id), some(was)) = (@held, game.selected_id, game.selected) else return
   var changed = game.setup
   _ = changed.track.fit_near(id, Obstacle(was.kind, was.at, size))
   game.refit(changed)
@@ -137,21 +133,23 @@ fn change(make: fn(edit Setup)) {
 pub fn add() {
   (id, obstacle) = (@track.unused_id(), Obstacle(@tool, first_site, @tool.usual))
   change((edit changed) => _ = changed.track.fit_near(id, obstacle))
-  @selected_id = id
-  if @selected is none { say_no_room() }
+  game.select(id)
+  if game.selected is none { say_no_room() }
 }
 
 // Goes through the obstacles from left to right, and then round again.
 pub fn select_next() {
-  after = @selected?.at else 0
-  @selected_id = @track.obstacles.keys().min_by(id => {
+  after = game.selected?.at else 0
+  next = @track.obstacles.keys().min_by(id => {
     at = @track.obstacles[id].at
     (at <= after, at)
   })
+
+  game.select(next)
 }
 
 pub fn adjust(along: Int = 0, size: Int = 0) {
-  (some(id), some(was)) = (@selected_id, @selected) else return
+  (some(id), some(was)) = (game.selected_id, game.selected) else return
   change(
     (edit changed) => _ =
       changed.track.fit_near(id, Obstacle(was.kind, was.at + along, was.size + size))
@@ -159,7 +157,7 @@ pub fn adjust(along: Int = 0, size: Int = 0) {
 }
 
 pub fn remove_selected() {
-  id = @selected_id else return
+  id = game.selected_id else return
   change((edit changed) => changed.track.remove(id))
 }
 
@@ -173,7 +171,7 @@ pub fn undo_last() {
 pub fn fit_answer() { fit(Setup { track: game.order.answer, feed: :full }) }
 
 pub fn fit(setup: Setup) {
-  @selected_id = none
+  game.select(none)
 
   // The same obstacles under other ids would make a step to undo in which nothing changes.
   if setup.feed == game.setup.feed and setup.track.in_order() == @track.in_order() { return }
@@ -183,13 +181,11 @@ pub fn fit(setup: Setup) {
 pub fn choose(breed: Breed) {
   if breed == game.breed { return }
   release()
-  @selected_id = none
   game.switch_to(breed)
 }
 
-// Another tab has changed a setup. What this one could undo would now erase that work.
-pub fn follow_other_tab() {
-  (@aim, @held, @selected_id) = (none, none, none)
-  history.clear()
-  game.load_setup()
+task abandon_drag {
+  restart on game.outside_changes
+
+  (@aim, @held) = (none, none)
 }

@@ -1,4 +1,4 @@
-// The factory that's on the page, and what the player can do to it.
+// The factory that's on the page: its clock, its saved setup, its stars and the chosen obstacle.
 import ./breeds { Breed }
 import ./factory { Factory, Flick, step_seconds }
 import ./ledger { ToyId, box_count }
@@ -14,10 +14,18 @@ const hurried_rate = 4.0
 
 const opening_track = Track([Obstacle(:wiper, 420, 22)])
 
+live saved_setups = records.setups(on.outside_change: follow_other_tab())
+
 pub var factory = opening_factory()
 pub var is_paused = false
 pub var is_hurried = false
 var unspent_seconds = 0.0
+
+// An id only lasts as long as its track, so this is cleared when a saved one is loaded.
+pub var selected_id: Int? = none
+
+// How many times another tab has changed a setup. A drag or an Undo from before would erase that.
+pub var outside_changes = 0
 
 pub live is_untouched = @factory.track == opening_track
 pub live breed = @factory.breed
@@ -26,9 +34,15 @@ pub live setup = Setup { track: @factory.track, feed: @factory.feed }
 pub live order = order_for(@breed)
 pub live batch_seconds = @factory.batch_seconds().to_int_clamped()
 
+pub live selected: Obstacle? = if @selected_id is some(id) {
+  @factory.track.obstacles.get(id)
+} else {
+  none
+}
+
 // A new player finds half of Clubtail's answer fitted.
 fn setup_for(wanted: Breed) -> Setup {
-  records.setup_of(wanted)
+  @saved_setups.of(wanted)
     else Setup { track: if wanted == :clubtail { opening_track } else { Track([]) } }
 }
 
@@ -67,22 +81,27 @@ fn award_stars() {
 
 pub fn switch_to(next: Breed) {
   @factory = factory_for(next, Random.below(1_000_000))
-  @is_paused = false
+  (@is_paused, @selected_id) = (false, none)
 }
 
 pub fn refit(take next: Setup) {
   if next == @setup { return }
-  records.keep_setup(@breed, next)
+  @saved_setups.keep(@breed, next)
   install(next)
 }
 
-pub fn load_setup() { install(setup_for(@breed)) }
+fn follow_other_tab() {
+  install(setup_for(@breed))
+  @selected_id = none
+  @outside_changes += 1
+}
 
 fn install(next: Setup) {
   @factory.refit(next.track)
   @factory.set_feed(next.feed)
 }
 
+pub fn select(id: Int?) { @selected_id = id }
 pub fn toggle_pause() { @is_paused = not @is_paused }
 pub fn toggle_hurry() { @is_hurried = not @is_hurried }
 pub fn ship_now() { @factory.ship_now() }

@@ -32,7 +32,11 @@ pub fn undo() {
   }
 }
 
-pub fn clear() { @steps_by_breed.clear() }
+task forget_all {
+  restart on game.outside_changes
+
+  @steps_by_breed.clear()
+}
 
 // A flick can only be taken back in its own batch.
 task forget_flicks {

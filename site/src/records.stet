@@ -1,7 +1,6 @@
 // What the browser remembers of each breed: its setup, and the most stars that it has earned.
 import json { Json }
 import storage
-import ./bench
 import ./breeds { Breed }
 import ./orders { Stars }
 import ./setup { Feed, Setup }
@@ -35,19 +34,23 @@ data Tracks {
 
 Tracks is Json
 
-live tracks = storage.slot("tracks", Tracks {}, on.outside_change: bench.follow_other_tab())
+// `on.outside_change` runs when another tab has changed a setup. If this tab hadn't yet heard of
+// that, it runs in the middle of `keep`.
+pub helper setups(on.outside_change) {
+  live slot = storage.slot("tracks", Tracks {}, on.outside_change: on.outside_change())
 
-// A track that was saved before there were feeds has none.
-pub fn setup_of(breed: Breed) -> Setup? {
-  Setup {
-    track: Track(try @tracks.value.obstacles_by_breed.get(breed.name)),
-    feed: @tracks.value.feeds_by_breed.get(breed.name) else :full,
+  // A track that was saved before there were feeds has none.
+  pub fn of(breed: Breed) -> Setup? {
+    Setup {
+      track: Track(try @slot.value.obstacles_by_breed.get(breed.name)),
+      feed: @slot.value.feeds_by_breed.get(breed.name) else :full,
+    }
   }
-}
 
-pub fn keep_setup(breed: Breed, setup: Setup) {
-  @tracks.change(it => {
-    it.obstacles_by_breed[breed.name] = setup.track.obstacles.values()
-    it.feeds_by_breed[breed.name] = setup.feed
-  })
+  pub fn keep(breed: Breed, setup: Setup) {
+    @slot.change(it => {
+      it.obstacles_by_breed[breed.name] = setup.track.obstacles.values()
+      it.feeds_by_breed[breed.name] = setup.feed
+    })
+  }
 }

@@ -43,7 +43,7 @@ task play {
     last_frame = now
     graphics.resize_to_display(canvas)
     @viewpoint.canvas = vec(F64(canvas.client_width), F64(canvas.client_height))
-    scene.draw(canvas, @shown, game.factory, bench.selected, bench.preview)
+    scene.draw(canvas, @shown, game.factory, game.selected, bench.preview)
   }
 }
 

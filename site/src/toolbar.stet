@@ -180,7 +180,7 @@ fn grip_slider(event: PointerEvent) {
 
 fn move_slider(size: Int) {
   if not @on_slider.is_empty() { return bench.slide_to(size) }
-  bench.adjust(size: size - (bench.selected?.size else size))
+  bench.adjust(size: size - (game.selected?.size else size))
 }
 
 // The window is asked, since a key may have taken the slider away in the middle of its drag.
@@ -195,7 +195,7 @@ fn lift(pointer: Int) {
 
 view Adjuster() {
   <div class="adjuster" on.mount={listen_for_lifts()}>
-    if bench.selected is some(obstacle) {
+    if game.selected is some(obstacle) {
       kind = obstacle.kind
       <label>
         {kind.measure}
