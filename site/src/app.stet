@@ -5,6 +5,7 @@ import widgets/tooltips
 import ./card_board { CardBoard }
 import ./dialogs
 import ./help { Help }
+import ./press
 import ./scoreboard { BreedPicker, Scoreboard }
 import ./second_click
 import ./stage { Stage }
@@ -16,7 +17,10 @@ var keys = shortcuts.Listener()
 view Page() {
   <main
     class="dark"
-    on.mount={second_click.listen()}
+    on.mount={
+      second_click.listen()
+      press.listen()
+    }
     on.keydown={if @keys.press(event, commands) is some(chosen) { perform(chosen) }}
   >
     <header>

@@ -1,7 +1,6 @@
 // The words in the picture. They're in an SVG that lies over the canvas and shares its units, so
 // they're sharp at any size, and a screen reader can read them.
 import math { pi }
-import ./bench
 import ./body { Pose }
 import ./cards
 import ./draw/blueprint
@@ -9,6 +8,7 @@ import ./draw/inspector { readout }
 import ./game
 import ./gauges { Gauge }
 import ./geometry { Rect }
+import ./hand
 import ./ledger { Boxed }
 import ./track { Obstacle }
 
@@ -29,7 +29,7 @@ pub view Lettering(shown: Rect) {
     <text class="chalk small" x={blueprint.center.x} y={blueprint.center.y + 38.0}>
       "center of mass"
     </text>
-    if game.is_untouched and bench.tool == :notch {
+    if game.is_untouched and hand.tool == :notch {
       <g class="cue">
         <path d="M560 268l7 8h64v30h-142v-30h64z"/>
         <text x="560" y="285">"Backward toys still get through."</text>

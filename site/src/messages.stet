@@ -2,6 +2,7 @@
 // stand aside until those are closed.
 import widgets/toasts
 import ./dialogs
+import ./track { most_drop, spacing }
 
 pub table Topic | kind: toasts.Kind | duration: Duration {
   shelf         | :info             | 7s
@@ -19,6 +20,13 @@ pub action say(topic: Topic, words: Text) {
   restart if running for topic
 
   _ = await offer(topic, words, "")
+}
+
+pub fn say_no_room() {
+  say(
+    :no_room,
+    "There's no room. Obstacles stand {spacing} mm apart, and ledges share {most_drop} mm of drop.",
+  )
 }
 
 // Waits until the notice has had its time or been dismissed. Returns true if its button was

@@ -321,3 +321,18 @@ test "a right click cuts nothing, where a left one does" {
   drag(tab, (400.0, 216.0), (400.0, 216.0))
   expect shown_track(tab) == [(400, "Notch 22 mm")]
 }
+
+test "a press on a toy still flicks it after a key, or a finger on the slider, changes the setup" {
+  set_time_limit(10m)
+  tab = open_factory(has_touch: true)
+  for key in ["p", "c"] { tab.press(key) }
+  point_at(tab, 314.0, 242.0)
+  tab.pointer_down()
+  if each(false, true) { tab.tap("Clearance") } else { tab.press("w") }
+  tab.pointer_up()
+  resized = card_titles(tab)
+  tab.click("Undo")
+  expect card_titles(tab) == resized and resized != ["Wiper 22 mm"]
+  tab.click("Undo")
+  expect card_titles(tab) == ["Wiper 22 mm"] and tab.is_disabled("Undo")
+}

@@ -1,13 +1,14 @@
 // The controls under the picture, and the keys that do the same.
-import browser
 import icons { Icon }
 import widgets/menus
 import widgets/shortcuts { Command }
 import ./bench
 import ./dialogs
 import ./game
+import ./hand
 import ./history
 import ./orders { order_for }
+import ./press
 import ./report { trial_size }
 import ./setup { Feed }
 import ./stage { ZoomButtons }
@@ -56,7 +57,7 @@ pub const commands: List<Command<Action>> = [
 
 pub fn perform(chosen: Action) {
   match chosen {
-    :pick_up(tool) => bench.pick_up(tool)
+    :pick_up(tool) => hand.pick_up(tool)
     :add => bench.add()
     :select_next => bench.select_next()
     :slide(along) => bench.adjust(along: along)
@@ -91,7 +92,7 @@ pub view Toolbar() {
     <ZoomButtons/>
     <div class="segmented" role="group" aria-label="Tool">
       for kind in Kind.all {
-        <button aria-pressed={bench.tool == kind} on.click={bench.pick_up(kind)}>
+        <button aria-pressed={hand.tool == kind} on.click={hand.pick_up(kind)}>
           <svg class="profile kind-{kind.name}" viewBox="0 0 24 24" aria-hidden="true">
             <path d={profile(kind)}/>
           </svg>
@@ -169,32 +170,14 @@ view TrialProgress() {
   </div>
 }
 
-// The pointers that are down on the slider. With none, it's being moved by a key.
-var on_slider = Set<Int>()
-
-fn grip_slider(event: PointerEvent) {
-  if event.button != 0 { return }
-  @on_slider.add(event.id)
-  bench.grip_slider()
-}
-
-fn move_slider(size: Int) {
-  if not @on_slider.is_empty() { return bench.slide_to(size) }
+// With no pointer down on it, the slider is being moved by a key.
+fn follow_slider(size: Int) {
+  if press.is_slider_down { return press.resize_by_slider(size) }
   bench.adjust(size: size - (game.selected?.size else size))
 }
 
-// The window is asked, since a key may have taken the slider away in the middle of its drag.
-fn listen_for_lifts() {
-  window.on_pointerup(event => lift(event.pointer_id))
-  window.on_pointercancel(event => lift(event.pointer_id))
-}
-
-fn lift(pointer: Int) {
-  if @on_slider.swap_remove(pointer) { bench.release() }
-}
-
 view Adjuster() {
-  <div class="adjuster" on.mount={listen_for_lifts()}>
+  <div class="adjuster">
     if game.selected is some(obstacle) {
       kind = obstacle.kind
       <label>
@@ -204,8 +187,8 @@ view Adjuster() {
           min={kind.smallest}
           max={kind.largest}
           value={obstacle.size}
-          on.pointerdown={grip_slider(event)}
-          on.input={move_slider(value)}
+          on.pointerdown={press.land_on_slider(event)}
+          on.input={follow_slider(value)}
           key={kind}
         />
       </label>
@@ -214,7 +197,7 @@ view Adjuster() {
         <Icon name={icons.trash_2}/>"Remove"
       </button>
     } else {
-      <p>{directions(bench.tool)}</p>
+      <p>{directions(hand.tool)}</p>
     }
   </div>
 }
