@@ -52,7 +52,7 @@ test "the room has a poster, and a window with a sky in it" {
   expect hue_at(tab, 260.0, 135.0) == :blue and hue_at(tab, 260.0, 300.0) == :dark
 }
 
-test "the pointer cuts a notch and a ledge in the deck, and slides a card along" {
+test "the pointer cuts a notch and a ledge in the deck, and moves a card along" {
   set_time_limit(10m)
   tab = open_factory()
   drag(tab, (535.0, 252.0), (565.0, 252.0))

@@ -18,7 +18,7 @@ const reach = 24.0
 // A pointer that moves less than this has only clicked.
 const click_slack = 3.0
 
-pub type Grip = cutting | sliding | sizing
+pub type Grip = cutting | moving | resizing
 
 // A drag that began at `from`, when the obstacle was as it's given here.
 pub data Drag { grip: Grip, id: Int, obstacle: Obstacle, from: Vec }
@@ -27,11 +27,11 @@ pub data Drag { grip: Grip, id: Int, obstacle: Obstacle, from: Vec }
 pub fn Drag.at(point: Vec, tool: Kind, track: Track) -> Drag? {
   for id, obstacle in track.obstacles {
     if cards.bounds(obstacle).has(point) {
-      return Drag { grip: :sliding, id, obstacle, from: point }
+      return Drag { grip: :moving, id, obstacle, from: point }
     }
 
     if work_area.has(point) and (point.x - F64(obstacle.at)).abs() < reach {
-      return Drag { grip: :sizing, id, obstacle, from: point }
+      return Drag { grip: :resizing, id, obstacle, from: point }
     }
   }
 
@@ -49,8 +49,8 @@ fn Drag.wanted(self, to: Vec, track: Track) -> Obstacle {
   (moved, kind) = (to - @from, @obstacle.kind)
   match @grip {
     :cutting => if moved.length() < click_slack { @obstacle } else { @cut(to, track) }
-    :sliding => Obstacle(kind, @obstacle.at + whole(moved.x), @obstacle.size)
-    :sizing => Obstacle(kind, @obstacle.at, @obstacle.size + whole(@growth(moved)))
+    :moving => Obstacle(kind, @obstacle.at + whole(moved.x), @obstacle.size)
+    :resizing => Obstacle(kind, @obstacle.at, @obstacle.size + whole(@growth(moved)))
   }
 }
 

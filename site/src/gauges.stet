@@ -77,7 +77,7 @@ pub fn Gauges.follow(
   feed: Feed,
   time: F64,
 ) {
-  // It isn't a fair trial if the obstacle has changed with the toy partway past.
+  // A toy isn't counted if the obstacle has changed with it partway past.
   @visits.retain((_, visit) => track.obstacles.any((_, obstacle) => obstacle == visit.obstacle))
 
   // Nor is it if the toy was spaced from its neighbors by another feed.
@@ -93,7 +93,7 @@ pub fn Gauges.follow(
   if next is some(obstacle) { @visits[toy] = Visit { obstacle, feed, pose: body.pose() } }
 }
 
-// A toy that's already inside, as when an obstacle is put down on it, isn't a fair trial.
+// A toy that's already inside, as when an obstacle is put down on it, isn't counted.
 fn approached_by(body: Body, last_x: F64, track: Track) -> Obstacle? {
   for _, obstacle in track.obstacles {
     if last_x < F64(obstacle.at) - approach <= body.at.x { return obstacle }

@@ -12,12 +12,12 @@ test "a track outlasts a reload" {
   expect shown_track(tab) == [(420, "Wiper 22 mm"), (550, "Notch 30 mm")]
 }
 
-type Change = cut | slide | slider | add | remove | undo | answer
+type Change = cut | move | slider | add | remove | undo | answer
 
 fn make(tab: BrowserTab, change: Change) {
   match change {
     :cut => drag(tab, (535.0, 330.0), (565.0, 330.0))
-    :slide => drag(tab, (550.0, 150.0), (600.0, 150.0))
+    :move => drag(tab, (550.0, 150.0), (600.0, 150.0))
     :slider => tab.type("Width", "15")
     :add => tab.press("n")
     :remove => tab.click("Remove")

@@ -60,9 +60,9 @@ fn look_around(event: KeyEvent) {
 live cursor: Literal = match (press.drag?.grip, press.drag?.obstacle.kind) {
   (none, _) => if hand.pointed_toy is none { "default" } else { "pointer" }
   (some(:cutting), _) => "crosshair"
-  (some(:sliding), _) => "grab"
-  (some(:sizing), some(:notch)) => "ew-resize"
-  (some(:sizing), _) => "ns-resize"
+  (some(:moving), _) => "grab"
+  (some(:resizing), some(:notch)) => "ew-resize"
+  (some(:resizing), _) => "ns-resize"
 }
 
 pub view Stage() {

@@ -19,7 +19,7 @@ pub type Action =
   | pick_up(Kind)
   | add
   | select_next
-  | slide(Int)
+  | move(Int)
   | resize(Int)
   | remove
   | step_feed(Int)
@@ -37,10 +37,10 @@ pub const commands: List<Command<Action>> = [
   Command { id: :pick_up(:wiper), label: "Hang wipers", keys: "3" },
   Command { id: :add, label: "Fit one without the pointer", keys: "n" },
   Command { id: :select_next, label: "Choose the next obstacle", keys: "c" },
-  Command { id: :slide(-8), label: "Move it left", keys: "a" },
-  Command { id: :slide(8), label: "Move it right", keys: "d" },
-  Command { id: :slide(-1), label: "Nudge it left", keys: "shift+a" },
-  Command { id: :slide(1), label: "Nudge it right", keys: "shift+d" },
+  Command { id: :move(-8), label: "Move it left", keys: "a" },
+  Command { id: :move(8), label: "Move it right", keys: "d" },
+  Command { id: :move(-1), label: "Nudge it left", keys: "shift+a" },
+  Command { id: :move(1), label: "Nudge it right", keys: "shift+d" },
   Command { id: :resize(1), label: "Make it larger", keys: "w" },
   Command { id: :resize(-1), label: "Make it smaller", keys: "s" },
   Command { id: :remove, label: "Remove it", keys: "x" },
@@ -60,7 +60,7 @@ pub fn perform(chosen: Action) {
     :pick_up(tool) => hand.pick_up(tool)
     :add => bench.add()
     :select_next => bench.select_next()
-    :slide(along) => bench.adjust(along: along)
+    :move(along) => bench.adjust(along: along)
     :resize(size) => bench.adjust(size: size)
     :remove => bench.remove_selected()
     :step_feed(steps) => bench.set_feed(game.setup.feed.stepped(steps))
