@@ -5,12 +5,12 @@ import widgets/tooltips
 import ./card_board { CardBoard }
 import ./dialogs
 import ./help { Help }
+import ./log_dialogs { LogDialog, ReportDialog }
 import ./press
 import ./scoreboard { BreedPicker, Scoreboard }
 import ./second_click
 import ./stage { Stage }
 import ./toolbar { Toolbar, commands, perform }
-import ./trial_log { LogDialog, ReportDialog }
 
 var keys = shortcuts.Listener()
 

@@ -3,7 +3,7 @@ import ./breeds { Breed }
 import ./game
 import ./hand
 import ./history
-import ./messages
+import ./notices
 import ./press
 import ./setup { Feed, Setup }
 import ./track { Obstacle, first_site }
@@ -24,7 +24,7 @@ pub fn add() {
   (id, obstacle) = (@track.unused_id(), Obstacle(hand.tool, first_site, hand.tool.usual))
   change((edit changed) => _ = changed.track.fit_near(id, obstacle))
   game.select(id)
-  if game.selected is none { messages.say_no_room() }
+  if game.selected is none { notices.say_no_room() }
 }
 
 // Goes through the obstacles from left to right, and then round again.

@@ -2,9 +2,9 @@
 import ./breeds { Breed }
 import ./factory { Factory, Flick, step_seconds }
 import ./ledger { ToyId, box_count }
-import ./messages
-import ./orders { order_for, stars_for }
-import ./records
+import ./notices
+import ./orders { order_for, star_row, stars_for }
+import ./saves
 import ./setup { Setup }
 import ./track { Obstacle, Track }
 
@@ -14,7 +14,7 @@ const hurried_rate = 4.0
 
 const opening_track = Track([Obstacle(:wiper, 420, 22)])
 
-live saved_setups = records.setups(on.outside_change: follow_other_tab())
+live saved_setups = saves.setups(on.outside_change: follow_other_tab())
 
 pub var factory = opening_factory()
 pub var is_paused = false
@@ -72,11 +72,8 @@ pub fn advance(seconds: F64) {
 fn award_stars() {
   correct = @factory.ledger.correct
   stars = stars_for(correct, @batch_seconds, @order.par)
-  records.note(@breed, stars)
-  messages.say(
-    :shelf,
-    "{records.star_row(stars)} {correct} of {box_count} correct, in {@batch_seconds} s.",
-  )
+  saves.keep_stars(@breed, stars)
+  notices.say(:shelf, "{star_row(stars)} {correct} of {box_count} correct, in {@batch_seconds} s.")
 }
 
 pub fn switch_to(next: Breed) {

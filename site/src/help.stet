@@ -4,7 +4,7 @@ import widgets/shortcuts
 import ./bench
 import ./game
 import ./ledger { box_count, tolerance_degrees }
-import ./logbook { most_lines }
+import ./log_rules { most_lines }
 import ./orders { pass_mark }
 import ./report { toys_a_pose, trial_size }
 import ./toolbar { commands }

@@ -2,7 +2,7 @@
 import ./breeds { Breed }
 import ./game
 import ./ledger { ToyId }
-import ./messages
+import ./notices
 import ./setup { Setup }
 import ./steps { Steps }
 
@@ -27,7 +27,7 @@ pub fn undo() {
   match step {
     :change(earlier) => game.refit(earlier)
     :flick(made) => if not game.take_back(made) {
-      messages.say(:late_undo, "It's too late to take back that flick. The toy is in its box.")
+      notices.say(:late_undo, "It's too late to take back that flick. The toy is in its box.")
     }
   }
 }

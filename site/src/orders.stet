@@ -46,3 +46,5 @@ pub fn stars_for(correct: Int, seconds: Int, par: Int) -> Stars {
   if correct < box_count { return 1 }
   if seconds > par { 2 } else { 3 }
 }
+
+pub fn star_row(stars: Stars) -> Text { "★".repeat(stars) + "☆".repeat(3 - stars) }

@@ -7,7 +7,7 @@ import ./geometry { Vec }
 import ./hand
 import ./history
 import ./ledger { ToyId }
-import ./messages
+import ./notices
 import ./setup { Setup }
 import ./track { Obstacle }
 
@@ -110,7 +110,7 @@ fn take_hold() {
       game.select(drag.id)
       if drag.applied(drag.from, game.setup.track) is none {
         @press = :idle
-        return messages.say_no_room()
+        return notices.say_no_room()
       }
 
       @press = :dragging(drag, game.setup)

@@ -3,17 +3,16 @@ import ./bench
 import ./breeds { Breed }
 import ./game
 import ./ledger { box_count, toy_count }
-import ./orders { order_for }
-import ./records
-import ./trials
+import ./orders { order_for, star_row }
+import ./saves
 
 pub view BreedPicker() {
   <div class="segmented breeds" role="group" aria-label="Breed">
     for breed in Breed.all {
       <button aria-pressed={game.breed == breed} on.click={bench.choose(breed)}>
         <span class="name">"{order_for(breed).title} "</span>
-        <span class="stars">{records.star_row(records.stars_of(breed))}</span>
-        if trials.record_of(breed) is some(best) {
+        <span class="stars">{star_row(saves.stars_of(breed))}</span>
+        if saves.record_of(breed) is some(best) {
           <span class="record">" {best.report.shown_rate()}/min"</span>
         }
       </button>

@@ -13,7 +13,7 @@ import ./report { trial_size }
 import ./setup { Feed }
 import ./stage { ZoomButtons }
 import ./track { Kind }
-import ./trials
+import ./trial_runner
 
 pub type Action =
   | pick_up(Kind)
@@ -64,8 +64,8 @@ pub fn perform(chosen: Action) {
     :resize(size) => bench.adjust(size: size)
     :remove => bench.remove_selected()
     :step_feed(steps) => bench.set_feed(game.setup.feed.stepped(steps))
-    :run_trial => trials.run(game.breed, game.setup)
-    :cancel_trial => trials.cancel()
+    :run_trial => trial_runner.run(game.breed, game.setup)
+    :cancel_trial => trial_runner.cancel()
     :open_log => dialogs.open_log()
     :undo => bench.undo_last()
     :flick => bench.flick_leader()
@@ -106,7 +106,7 @@ pub view Toolbar() {
       // It isn't `disabled`, which would lose a keyboard's place.
       <button
         data-tip="Try this setup on {trial_size} toys"
-        aria-disabled={trials.progress is not none}
+        aria-disabled={trial_runner.progress is not none}
         on.click={perform(:run_trial)}
       >
         "Trial"
@@ -161,12 +161,12 @@ view FeedPicker() {
 }
 
 view TrialProgress() {
-  progress = trials.progress else return
+  progress = trial_runner.progress else return
 
   <div class="trial">
     "Trying {order_for(progress.breed).title}"
     <progress aria-label="Trial's progress" max={trial_size} value={progress.toys}></progress>
-    <button class="small" on.click={trials.cancel()}>"Cancel"</button>
+    <button class="small" on.click={trial_runner.cancel()}>"Cancel"</button>
   </div>
 }
 

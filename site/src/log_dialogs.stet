@@ -7,19 +7,19 @@ import ./bench
 import ./body { Pose }
 import ./dialogs
 import ./game
-import ./logbook { most_lines }
+import ./log_rules { most_lines }
 import ./orders { order_for }
 import ./report { Report, Tally, trial_size }
-import ./trials
+import ./saves
 
 pub view LogDialog(on.close) {
-  live lines = trials.lines_of(game.breed)
+  live lines = saves.lines_of(game.breed)
 
   <Dialog class="log" aria-label="Log" on.close={on.close()}>
     <div class="stack">
       <Heading title="{game.order.title}'s log" on.close={on.close()}/>
       <h3>"Record"</h3>
-      if trials.record_of(game.breed) is some(best) {
+      if saves.record_of(game.breed) is some(best) {
         <ul class="list pinned"><Line found={best.report} on.fit={on.close()}/></ul>
       } else {
         <p class="muted">"None yet. It takes a trial with a correct toy and no wrong one."</p>

@@ -1,5 +1,5 @@
-// A trial of one setup, out of sight. It has a wheel, a track and toys of its own, but no hopper or
-// way back, since each toy goes along just once.
+// The machine on which a trial tries one setup, out of sight. It has a wheel, a track and toys of
+// its own, but no hopper or way back, since each toy goes along just once.
 import random
 import ./body { Body, Pose }
 import ./breeds { Breed, outline_of }
