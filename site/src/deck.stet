@@ -1,13 +1,19 @@
 // The track as the toys meet it: a thin steel deck that shakes, and the blades that hang over it.
 import math { tau }
+import ./body { Body }
+import ./breeds { Breed, outline_of }
 import ./geometry { Capsule, Vec, chain, vec }
-import ./physics { Surface }
+import ./physics { Surface, step_seconds }
 import ./track { Obstacle, Track }
+import ./way_back
 
 pub const left = 86.0
 pub const right = 752.0
 pub const top = 252.0
 pub const radius = 2.0
+
+// A toy is judged as its center of mass crosses this x.
+pub const exit = 732.0
 
 // The far lip of a notch is bent down, so that a toy which has bridged the gap can climb out.
 pub const lip_droop = 5.5
@@ -29,6 +35,16 @@ pub fn surface(rails: [Capsule], time: F64) -> Surface {
     rails: rails.map(rail => rail.moved(offset)),
     velocity: stroke * (rate * (rate * time).cos()),
     friction,
+  }
+}
+
+// One step for the toys on a track, in the factory or in a trial. The deck shakes so fast that it
+// needs two half steps.
+pub fn carry(edit bodies: [Body], breed: Breed, track: Track, edit time: F64) {
+  at_rest = rails(track) + [way_back.end_wall]
+  for _ in 0..2 {
+    physics.step(edit bodies, outline_of(breed), surface(at_rest, time), step_seconds / 2.0)
+    time += step_seconds / 2.0
   }
 }
 

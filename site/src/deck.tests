@@ -1,5 +1,4 @@
-import ./body { Body, Pose }
-import ./breeds { Breed, outline_of }
+import ./body { Pose }
 
 // How far a toy travels in two seconds, if the deck's clock runs at this rate.
 fn travel(breed: Breed, pose: Pose, is_shaking: Bool) -> F64 {

@@ -2,12 +2,13 @@
 import random { Rng }
 import ./body { Body }
 import ./breeds { Breed, outline_of }
-import ./deck
+import ./deck { exit }
 import ./gauges { Bookmark, Gauge, Gauges }
 import ./geometry { Vec, vec }
 import ./hopper { Dealer }
 import ./ledger { Boxed, Ledger, Place, ToyId, toy_count }
-import ./physics { Surface }
+import ./physics { Surface, step_seconds }
+import ./proofs/tolerance { marches_within, over_tolerance, under_tolerance }
 import ./setup { Feed }
 import ./shelf
 import ./toy { Mishap, Toy }
@@ -15,11 +16,6 @@ import ./track { Obstacle, Track }
 import ./way_back
 
 part proofs/factory
-
-pub const step_seconds = 1.0 / 120.0
-
-// A toy is judged and boxed as its center of mass crosses this x.
-pub const exit = 732.0
 
 // How long a full shelf is left to be admired, from when its last box was filled.
 const display_seconds = 4.5
@@ -49,14 +45,6 @@ pub type Factory {
 
 spec fn is_record_of(boxed: Boxed, body: Body) -> Bool {
   identical(boxed.angle, body.angle) and boxed.is_mirrored == body.is_mirrored and body.at.x >= exit
-}
-
-// Ten degrees are between these, in radians. They don't come from the ledger, so as to check it.
-pub const under_tolerance = 0.1745
-pub const over_tolerance = 0.1746
-
-pub spec fn marches_within(body: Body, radians: F64) -> Bool {
-  not body.is_mirrored and -radians <= body.angle <= radians
 }
 
 // How many of the toys in these boxes face forward, and are within this angle of level.
@@ -316,18 +304,8 @@ fn Factory.shake_track(edit self) {
 
   ids = @ledger.toys_in(:track)
   var bodies = ids.map(id => @toys[id].body)
-  shake_deck(edit bodies, @breed, @track, edit @time)
+  deck.carry(edit bodies, @breed, @track, edit @time)
   for i, id in ids { @toys[id].body = bodies[i] }
-}
-
-// One step for the toys on a track, here or in a trial. The deck shakes so fast that it needs two
-// half steps.
-pub fn shake_deck(edit bodies: [Body], breed: Breed, track: Track, edit time: F64) {
-  rails = deck.rails(track) + [way_back.end_wall]
-  for _ in 0..2 {
-    physics.step(edit bodies, outline_of(breed), deck.surface(rails, time), step_seconds / 2.0)
-    time += step_seconds / 2.0
-  }
 }
 
 // Toys only bump into others that are in the same place.

@@ -1,9 +1,10 @@
 // The factory that's on the page: its clock, its saved setup, its stars and the chosen obstacle.
 import ./breeds { Breed }
-import ./factory { Factory, Flick, step_seconds }
+import ./factory { Factory, Flick }
 import ./ledger { ToyId, box_count }
 import ./notices
 import ./orders { order_for, star_row, stars_for }
+import ./physics { step_seconds }
 import ./saves
 import ./setup { Setup }
 import ./track { Obstacle, Track }

@@ -1,6 +1,7 @@
 import ./breeds { Breed }
 import ./cards
-import ./factory { Factory, exit }
+import ./deck { exit }
+import ./factory { Factory }
 import ./geometry { vec }
 import ./ledger { toy_count }
 import ./orders { order_for }

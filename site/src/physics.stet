@@ -4,6 +4,9 @@ import ./breeds { Outline }
 import ./contacts { Solid, Touch }
 import ./geometry { Capsule, Vec }
 
+// The factory and a trial both go forward by this much at a time.
+pub const step_seconds = 1.0 / 120.0
+
 const solver_rounds = 5
 
 // Any faster, and a toy could pass through a wall between two steps.

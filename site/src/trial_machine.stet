@@ -3,10 +3,11 @@
 import random
 import ./body { Body, Pose }
 import ./breeds { Breed, outline_of }
-import ./factory { exit, marches_within, over_tolerance, shake_deck, under_tolerance }
+import ./deck { exit }
 import ./gauges { Gauges }
 import ./hopper { Dealer }
 import ./ledger { is_right_side_up }
+import ./proofs/tolerance { marches_within, over_tolerance, under_tolerance }
 import ./report { Fate, Report, Tally, trial_size }
 import ./setup { Feed, Setup }
 import ./toy { Toy }
@@ -90,7 +91,7 @@ fn Trial.step(edit self) {
   @load_wheel()
   ids = @marching()
   var bodies = ids.map(id => @toys[id].body)
-  shake_deck(edit bodies, @breed, @track, edit @time)
+  deck.carry(edit bodies, @breed, @track, edit @time)
   spec loaded = self
   for i, id in ids {
     invariant every other in 0..trial_size {

@@ -1,8 +1,8 @@
 // The beam of light at the exit, and the dial that shows the angle of the last toy to cross it.
 import math { pi, tau }
 import shading { srgb }
-import ../deck
-import ../factory { Factory, exit }
+import ../deck { exit }
+import ../factory { Factory }
 import ../geometry { Vec, heading, vec }
 import ../ledger { tolerance_degrees }
 import ./pieces { Piece, block, brass, charcoal, cream, disc, leaf, rod, scarlet }
