@@ -46,7 +46,7 @@ spec fn has_guided_toy(before: Factory, after: Factory, id: ToyId, last_x: F64) 
 }
 
 spec fn keeps_settings(before: Factory, after: Factory) -> Bool {
-  identical((after.time, after.track), (before.time, before.track))
+  identical((after.time, after.batch, after.track), (before.time, before.batch, before.track))
     and identical((after.feed, after.taken_at), (before.feed, before.taken_at))
 }
 
