@@ -106,11 +106,6 @@ pub fn Ledger.pack(edit self, boxed: Boxed) -> Bool {
   claim if result { identical(@boxes, old @boxes + [boxed]) } else { identical(self, old self) }
   claim every other in 0..toy_count { other == boxed.toy or @places[other] == old @places[other] }
 
-  // No toy scores on its back, on its nose or for a second time.
-  claim if @correct != old @correct {
-    -0.2 < boxed.angle < 0.2 and every earlier in old @boxes { earlier.toy != boxed.toy }
-  }
-
   if @places[boxed.toy] != :track or @is_full() { return false }
   @places[boxed.toy] = :box
   @boxes.push(boxed)

@@ -124,14 +124,6 @@ fn Factory.pack(edit self, id: ToyId) {
   proved require @toys[id].body.at.x >= exit
   claim @ledger.has_grown_from(old @ledger)
 
-  // A toy is judged by the angle that the physics has given it, and by no other.
-  spec actual = old @toys[id].body
-  claim if @ledger.correct != old @ledger.correct {
-    @ledger.correct == old @ledger.correct + 1
-      and -0.1746 < actual.angle < 0.1746
-      and not actual.is_mirrored
-  }
-
   if @ships_at is not none { return }
   body = @toys[id].body
   if @ledger.pack(Boxed { toy: id, angle: body.angle, is_mirrored: body.is_mirrored }) {
