@@ -1,5 +1,8 @@
 import test_tabs { becomes_true, css, open_tab, wait }
-import ./looking { card_titles, drag, hue_at, open_factory, point_at, redraw, skip }
+import ./looking {
+  card_figures, card_titles, click_toy, drag, fit_foremans_track, hue_at, open_factory, pick_breed,
+  point_at, readout, redraw, scoreboard, shown_stars, skip,
+}
 
 with test_tabs
 
@@ -35,8 +38,7 @@ test "the wiper's card says which poses it passed" {
   tab = open_factory()
   skip(tab, 8s)
   redraw(tab)
-  expect tab.texts(css(".gauge text"))
-    == ["Wiper 22 mm", "2 passed", "2 passed", "2 fell", "2 fell"]
+  expect card_figures(tab) == ["Wiper 22 mm", "2 passed", "2 passed", "2 fell", "2 fell"]
   expect hue_at(tab, 420.0, 211.0) == :yellow  // The wiper's pivot.
   expect hue_at(tab, 460.0, 144.0) == :green and hue_at(tab, 460.0, 194.0) == :red  // Its bars.
   expect hue_at(tab, 395.0, 142.0) == :green  // The marching toy that heads the first row.
@@ -98,56 +100,48 @@ test "the scoreboard adds up, and its clock can be stopped or hurried" {
   tab = open_factory()
   tab.click("Pause")
   skip(tab, 2s)
-  expect tab.texts(css(".figures p"))
+  expect scoreboard(tab)
     == ["16 hopper", "4 track", "0 boxed", "20 toys", "0 of 12 correct", "12 s, par 85"]
   tab.click("Pause")
   tab.click("Fast forward")
   skip(tab, 2s)
-  expect tab.texts(css(".figures p"))
+  expect scoreboard(tab)
     == ["14 hopper", "3 track", "3 boxed", "20 toys", "2 of 12 correct", "20 s, par 85"]
-  expect tab.texts(css(".readout")) == ["3° correct"]
+  expect readout(tab) == ["3° correct"]
   tab.click("New batch")
   wait(550ms)
-  expect tab.texts(css(".score p")) == ["0 of 12 correct", "0 s, par 85"]
+  expect scoreboard(tab)[4..] == ["0 of 12 correct", "0 s, par 85"]
 }
 
 test "a full shelf of another breed earns stars, which outlast a reload" {
   set_time_limit(10m)
   tab = open_factory()
   tab.set_frame_rate(4)
-  for button in [
-    "Dumpling ☆☆☆",
-    "Help",
-    "Ask the foreman",
-    "Fit the foreman's track",
-    "Fast forward",
-  ] {
-    tab.click(button)
-  }
-
+  pick_breed(tab, "Dumpling")
+  fit_foremans_track(tab)
+  tab.click("Fast forward")
   expect card_titles(tab) == ["Ledge 31 mm", "Wiper 27 mm"]
   expect becomes_true(25s, () => tab.count(css(".toast")) == 1)
   expect tab.has_text(css(".toast"), "★★☆ 12 of 12 correct")
 
-  tab.click("Clubtail ☆☆☆")
+  expect shown_stars(tab) == ["☆☆☆", "★★☆", "☆☆☆"]
+  pick_breed(tab, "Clubtail")
   expect card_titles(tab) == ["Wiper 22 mm"] and tab.is_visible("Click here to cut a notch.")
   tab.reload()
-  expect tab.texts(css(".stars")) == ["☆☆☆", "★★☆", "☆☆☆"]
+  expect shown_stars(tab) == ["☆☆☆", "★★☆", "☆☆☆"]
 }
 
 test "a quicker shelf earns the third star, and a worse one doesn't take it away" {
   set_time_limit(10m)
   tab = open_factory()
   tab.set_frame_rate(4)
-  for button in ["Dumpling ☆☆☆", "Help", "Ask the foreman", "Fit the foreman's track"] {
-    tab.click(button)
-  }
-
+  pick_breed(tab, "Dumpling")
+  fit_foremans_track(tab)
   tab.click("Fast forward")
   expect becomes_true(50s, () => tab.is_visible("Dumpling ★★★"))
   tab.click("Undo")
   expect becomes_true(30s, () => tab.texts(css(".toast")).any(toast => toast.contains("☆☆☆")))
-  expect tab.texts(css(".stars")) == ["☆☆☆", "★★★", "☆☆☆"]
+  expect shown_stars(tab) == ["☆☆☆", "★★★", "☆☆☆"]
 }
 
 test "on a phone, a pinch zooms in without cutting, and a tap then cuts where it lands" {
@@ -180,7 +174,7 @@ test "on a phone, a pinch zooms in without cutting, and a tap then cuts where it
 test "a click on a toy flicks it into the air, and cuts nothing" {
   set_time_limit(10m)
   tab = open_factory()
-  drag(tab, (314.0, 242.0), (314.0, 242.0))
+  click_toy(tab)
   wait(180ms)
   redraw(tab)
   expect hue_at(tab, 324.0, 215.0) == :blue and card_titles(tab) == ["Wiper 22 mm"]

@@ -1,7 +1,7 @@
-import test_tabs { BrowserTab, becomes_true, css, open_tab, wait }
+import test_tabs { becomes_true, css, open_tab, wait }
 import ./looking {
-  drag, fit_foremans_track, hue_at, open_factory, pick_feed, point_at, redraw, shown_feed,
-  shown_track, skip,
+  card_figures, click_at, click_toy, drag, figures, fit_foremans_track, hue_at, open_factory,
+  pick_breed, pick_feed, point_at, redraw, scoreboard, shown_feed, shown_track, skip,
 }
 
 with test_tabs
@@ -11,8 +11,8 @@ test "the foreman's track can still be undone after a look at another breed" {
   tab = open_factory()
   tab.press("n")
   fit_foremans_track(tab)
-  tab.click("Dumpling ☆☆☆")
-  tab.click("Clubtail ☆☆☆")
+  pick_breed(tab, "Dumpling")
+  pick_breed(tab, "Clubtail")
   tab.press("ctrl+z")
   expect shown_track(tab) == [(268, "Notch 22 mm"), (420, "Wiper 22 mm")]
 }
@@ -20,10 +20,10 @@ test "the foreman's track can still be undone after a look at another breed" {
 test "each breed's Undo goes back through all of its own tracks, however breeds are interleaved" {
   set_time_limit(10m)
   tab = open_factory()
-  breeds = ["Clubtail ☆☆☆", "Dumpling ☆☆☆", "Bighead ☆☆☆"]
+  breeds = ["Clubtail", "Dumpling", "Bighead"]
   var earlier = breeds.map(_ => List<List<(Int, Text)>>())
   for turn, breed in [0, 1, 0, 2, 1, 2, 0, 1] {
-    tab.click(breeds[breed])
+    pick_breed(tab, breeds[breed])
     tab.press("{turn % 3 + 1}")
     for key in ["n", "w"] {
       earlier[breed].push(shown_track(tab))
@@ -32,7 +32,7 @@ test "each breed's Undo goes back through all of its own tracks, however breeds 
   }
 
   for breed, tracks in earlier {
-    tab.click(breeds[breed])
+    pick_breed(tab, breeds[breed])
     for was in reverse tracks {
       tab.click("Undo")
       expect shown_track(tab) == was
@@ -45,12 +45,12 @@ test "each breed's Undo goes back through all of its own tracks, however breeds 
 test "Undo can't erase what another tab has done, even to a breed that's put aside" {
   set_time_limit(10m)
   (tab, other) = (open_factory(), open_factory())
-  for breed in ["Clubtail ☆☆☆", "Dumpling ☆☆☆"] {
+  for breed in ["Clubtail", "Dumpling"] {
     tab.press("n")
     expect tab.is_enabled("Undo")
-    tab.click(breed)
+    pick_breed(tab, breed)
     fit_foremans_track(other)
-    tab.click("Clubtail ☆☆☆")
+    pick_breed(tab, "Clubtail")
     expect tab.is_disabled("Undo") and shown_track(tab) == shown_track(other)
   }
 }
@@ -60,13 +60,12 @@ test "a new feed has empty cards, and Undo brings back the old feed with its fig
   tab = open_factory()
   skip(tab, 8s)
   pick_feed(tab, "3 s")
-  expect shown_feed(tab) == "Feed: 3 s" and tab.texts(css(".gauge text")) == ["Wiper 22 mm"]
+  expect shown_feed(tab) == "Feed: 3 s" and card_figures(tab) == ["Wiper 22 mm"]
   skip(tab, 12s)
   expect tab.count(css(".gauge .count")) > 0
   tab.click("Undo")
   expect shown_feed(tab) == "Feed: Full" and tab.is_disabled("Undo")
-  expect tab.texts(css(".gauge text"))
-    == ["Wiper 22 mm", "2 passed", "2 passed", "2 fell", "2 fell"]
+  expect card_figures(tab) == ["Wiper 22 mm", "2 passed", "2 passed", "2 fell", "2 fell"]
 }
 
 test "a change to the track keeps the feed, but the foreman's track uses Full" {
@@ -82,11 +81,6 @@ test "a change to the track keeps the feed, but the foreman's track uses Full" {
   expect shown_track(tab) == [(268, "Notch 22 mm"), (520, "Wiper 22 mm")]
 }
 
-// When the page has just opened, there's a blue toy here. It's marching.
-fn click_toy(tab: BrowserTab) { drag(tab, (314.0, 242.0), (314.0, 242.0)) }
-
-fn figures(tab: BrowserTab) -> List<Text> { tab.texts(css(".figures p, .gauge text, .readout")) }
-
 test "Undo fetches a clicked toy from the belt while paused, and leaves the clock and the card" {
   set_time_limit(10m)
   tab = open_factory()
@@ -94,7 +88,7 @@ test "Undo fetches a clicked toy from the belt while paused, and leaves the cloc
 
   // By then a green toy is marching at 300.
   skip(tab, 22s)
-  drag(tab, (304.0, 242.0), (304.0, 242.0))
+  click_at(tab, 304.0, 242.0)
   skip(tab, 3s)
   tab.press("p")
   before = figures(tab)
@@ -136,7 +130,7 @@ test "a flick takes its turn among the changes of setup" {
   set_time_limit(10m)
   tab = open_factory()
   for key in ["p", "1"] { tab.press(key) }
-  drag(tab, (600.0, 330.0), (600.0, 330.0))
+  click_at(tab, 600.0, 330.0)
   click_toy(tab)
   pick_feed(tab, "3 s")
   with_ledge: List<(Int, Text)> = [(420, "Wiper 22 mm"), (600, "Ledge 16 mm")]
@@ -155,8 +149,7 @@ test "a flick takes its turn among the changes of setup" {
 
 test "a flick in the middle of a drag doesn't end it, and is undone after it" {
   set_time_limit(10m)
-  tab = open_factory()
-  tab.press("p")
+  tab = open_factory(is_paused: true)
   point_at(tab, 535.0, 330.0)
   tab.pointer_down()
   tab.press("t")
@@ -174,7 +167,7 @@ test "a flick in the hopper's pile is no step" {
   tab = open_factory()
   point_at(tab, 135.0, 124.0)
   expect tab.attribute(css("canvas"), "style")?.contains("pointer") == true
-  drag(tab, (135.0, 124.0), (135.0, 124.0))
+  click_at(tab, 135.0, 124.0)
   expect tab.is_disabled("Undo")
 }
 
@@ -190,14 +183,14 @@ test "flicks are forgotten with their batch, and Undo goes straight to the last 
       tab.click("New batch")
       skip(tab, 2.4s)
     }
-    :other_breed => for breed in ["Dumpling ☆☆☆", "Clubtail ☆☆☆"] { tab.click(breed) }
+    :other_breed => for breed in ["Dumpling", "Clubtail"] { pick_breed(tab, breed) }
   }
 
   tab.press("p")
-  census = tab.texts(css(".figures p"))
+  census = scoreboard(tab)
   tab.click("Undo")
   expect shown_track(tab) == [(420, "Wiper 22 mm")] and tab.is_disabled("Undo")
-  expect tab.texts(css(".figures p")) == census
+  expect scoreboard(tab) == census
 }
 
 test "a flick is kept while the shelf is leaving, and forgotten when a full one has left by itself" {

@@ -1,15 +1,7 @@
-import test_tabs { BrowserTab, css, open_blank_tab, wait }
+import test_tabs { BrowserTab, css, wait }
 import ./looking { open_factory, run_trial, shown_feed, shown_track }
 
 with test_tabs
-
-fn open_phone(width: Int, height: Int) -> BrowserTab {
-  tab = open_blank_tab()
-  tab.add_touch_screen()
-  tab.resize(width, height)
-  tab.visit("/")
-  tab
-}
 
 // Whether all of the target shows, within the topmost dialog and the window.
 fn is_in_sight(tab: BrowserTab, target: Str) -> Bool {
@@ -23,7 +15,7 @@ fn is_in_sight(tab: BrowserTab, target: Str) -> Bool {
 test "on a small phone Help opens at its heading, and scrolls down to its last button" {
   set_time_limit(10m)
   (width, height) = each((667, 331), (844, 390), (375, 553), (360, 640))
-  tab = open_phone(width, height)
+  tab = open_factory(size: (width, height), has_touch: true, has_gpu: false)
   tab.tap("Help")
   wait(500ms)
   expect is_in_sight(tab, css("h2", text: "Fill 12 boxes, right side up"))
@@ -34,7 +26,7 @@ test "on a small phone Help opens at its heading, and scrolls down to its last b
 
 test "in any window, each dialog opens with its heading and the focus in sight, and Enter closes it" {
   set_time_limit(10m)
-  tab = open_phone(1000, 660)
+  tab = open_factory(has_touch: true, has_gpu: false)
   for _ in 0..4 {
     tab.press("g")
     run_trial(tab)

@@ -1,7 +1,7 @@
 import test_tabs { BrowserTab, becomes_true, css, open_tab, wait }
 import ./looking {
-  drag, finish_trial, fit_foremans_track, open_dumpling, open_factory, pick_feed, run_trial,
-  shown_feed, shown_track,
+  click_at, finish_trial, fit_foremans_track, open_dumpling, open_factory, pick_breed, pick_feed,
+  run_trial, scoreboard, shown_feed, shown_stars, shown_track,
 }
 
 with test_tabs
@@ -86,7 +86,8 @@ test "a record outlasts eight more trials and a reload, and is fitted as one ste
   reopened = open_factory()
   reopened.reload()
   wait(100ms)
-  reopened.click("Dumpling ☆☆☆ 13.6/min")
+  expect reopened.is_visible("Dumpling ☆☆☆ 13.6/min")
+  pick_breed(reopened, "Dumpling")
   expect read_log(reopened) == logged
   for _ in 0..2 {
     reopened.click("Log")
@@ -102,7 +103,7 @@ test "a record outlasts eight more trials and a reload, and is fitted as one ste
 
 fn cut(tab: BrowserTab, tool: Str, x: F64) {
   tab.click(tool)
-  drag(tab, (x, 330.0), (x, 330.0))
+  click_at(tab, x, 330.0)
 }
 
 test "the same setup gets the same report and one line, however it was built" {
@@ -128,14 +129,15 @@ test "a trial keeps the breed and the setup that it began with" {
   set_time_limit(10m)
   tab = open_tab("/")
   for key in ["r", "c", "w"] { tab.press(key) }
-  tab.click("Bighead ☆☆☆")
+  pick_breed(tab, "Bighead")
   expect tab.has_text(css(".trial"), "Trying Clubtail")
   finish_trial(tab)
   tab.press("r")
   tab.click("Cancel")
   wait(2s)
   expect read_log(tab).1.is_empty()
-  tab.click("Clubtail ☆☆☆")
+  expect tab.count(css(".record")) == 0
+  pick_breed(tab, "Clubtail")
   expect read_log(tab).1.map(line => line.ends_with("minute Wiper 22 mm at 420 · Feed: Full"))
     == [true]
 }
@@ -220,7 +222,7 @@ test "a shelf that fills behind the log earns its stars at once, and its notice 
   set_time_limit(10m)
   tab = open_factory()
   tab.set_frame_rate(4)
-  tab.click("Dumpling ☆☆☆")
+  pick_breed(tab, "Dumpling")
   fit_foremans_track(tab)
   tab.press("f")
   expect becomes_true(30s, () => tab.is_visible("11 boxed"))
@@ -231,8 +233,8 @@ test "a shelf that fills behind the log earns its stars at once, and its notice 
   }
 
   for key in ["p", "l"] { tab.press(key) }
-  expect becomes_true(30s, () => tab.texts(css(".figures p"))[2] == "12 boxed")
-  expect tab.texts(css(".stars"))[1] == "★★☆"
+  expect becomes_true(30s, () => scoreboard(tab)[2] == "12 boxed")
+  expect shown_stars(tab)[1] == "★★☆"
   expect tab.count(css(".fit")) == 5
   for button in [css(".pinned .fit")]
       + List.filled_by(4, i => css(".lines li:nth-child({i + 1}) .fit")) {

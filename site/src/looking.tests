@@ -1,15 +1,35 @@
-// Helpers for tests that open the page and look at its picture.
+// Helpers for tests that open the page, play on it and read it back.
 import test_tabs { BrowserTab, becomes_true, css, open_blank_tab, open_tab, wait }
 import ./geometry { Vec, vec }
 
-pub fn open_factory(has_touch: Bool = false, size: (Int, Int) = (1000, 660)) -> BrowserTab {
+// With no GPU the factory stands still, but trials run. While it's paused, nothing on the page
+// changes by itself, so it needs few frames.
+pub fn open_factory(
+  size: (Int, Int) = (1000, 660),
+  has_touch: Bool = false,
+  has_gpu: Bool = true,
+  is_paused: Bool = false,
+) -> BrowserTab {
   tab = open_blank_tab()
-  tab.add_gpu()
+  if has_gpu { tab.add_gpu() }
   if has_touch { tab.add_touch_screen() }
   tab.resize(size.0, size.1)
-  tab.set_gpu_drawing(false)
+  if has_gpu { tab.set_gpu_drawing(false) }
   tab.visit("/")
   wait(50ms)
+  if is_paused {
+    tab.set_frame_rate(5)
+    tab.press("p")
+  }
+
+  tab
+}
+
+// Dumpling, with the foreman's track. It has no GPU, and can open in the simulated browser.
+pub fn open_dumpling() -> BrowserTab {
+  tab = open_tab("/")
+  pick_breed(tab, "Dumpling")
+  fit_foremans_track(tab)
   tab
 }
 
@@ -47,6 +67,15 @@ pub fn point_at(tab: BrowserTab, x: F64, y: F64) {
   tab.point_at(css("canvas"), at.x, at.y)
 }
 
+pub fn click_at(tab: BrowserTab, x: F64, y: F64) {
+  point_at(tab, x, y)
+  tab.pointer_down()
+  tab.pointer_up()
+}
+
+// When the page has just opened, there's a blue toy here. It's marching.
+pub fn click_toy(tab: BrowserTab) { click_at(tab, 314.0, 242.0) }
+
 pub fn drag(tab: BrowserTab, from: (F64, F64), to: (F64, F64)) {
   point_at(tab, from.0, from.1)
   tab.pointer_down()
@@ -54,9 +83,29 @@ pub fn drag(tab: BrowserTab, from: (F64, F64), to: (F64, F64)) {
   tab.pointer_up()
 }
 
+pub fn pick_breed(tab: BrowserTab, title: Str) { tab.click(css(".breeds button", showing: title)) }
+
 pub fn fit_foremans_track(tab: BrowserTab) {
   for button in ["Help", "Ask the foreman", "Fit the foreman's track"] { tab.click(button) }
 }
+
+// The three counts, their total, the score and the clock.
+pub fn scoreboard(tab: BrowserTab) -> List<Text> { tab.texts(css(".figures p")) }
+
+// Each card's title, and then its counts.
+pub fn card_figures(tab: BrowserTab) -> List<Text> { tab.texts(css(".gauge text")) }
+
+pub fn readout(tab: BrowserTab) -> List<Text> { tab.texts(css(".readout")) }
+
+// All that the page says of the batch.
+pub fn figures(tab: BrowserTab) -> List<Text> { scoreboard(tab) + card_figures(tab) + readout(tab) }
+
+// All the page's words, but for a tooltip, which only takes a resting pointer.
+pub fn page_text(tab: BrowserTab) -> List<Text> {
+  tab.texts(css("header, .stage, footer, dialog, [role=menu], .toast, [aria-pressed=true]"))
+}
+
+pub fn shown_stars(tab: BrowserTab) -> List<Text> { tab.texts(css(".stars")) }
 
 pub fn card_titles(tab: BrowserTab) -> List<Text> { tab.texts(css(".gauge .title")) }
 
@@ -92,12 +141,4 @@ pub fn run_trial(tab: BrowserTab) {
   tab.press("r")
   expect tab.is_disabled("Trial")
   finish_trial(tab)
-}
-
-// Dumpling, with the foreman's track. With no GPU the factory stands still, but trials run.
-pub fn open_dumpling() -> BrowserTab {
-  tab = open_tab("/")
-  tab.click(css(".breeds button", showing: "Dumpling"))
-  fit_foremans_track(tab)
-  tab
 }

@@ -1,5 +1,5 @@
 import test_tabs { BrowserTab, becomes_true, css, wait }
-import ./looking { fit_foremans_track, open_factory, run_trial, skip }
+import ./looking { fit_foremans_track, open_factory, pick_breed, run_trial, scoreboard, skip }
 
 with test_tabs
 
@@ -79,7 +79,7 @@ test "of the shelves that fill behind a report, only the latest is announced, an
   set_time_limit(10m)
   tab = open_factory()
   tab.set_frame_rate(4)
-  tab.click("Dumpling ☆☆☆")
+  pick_breed(tab, "Dumpling")
   fit_foremans_track(tab)
   tab.press("f")
   run_trial(tab)
@@ -93,17 +93,17 @@ test "of the shelves that fill behind a report, only the latest is announced, an
     for is_full in [false, true] {
       expect becomes_true(30s, () => {
         expect notices(tab).is_empty()
-        (tab.texts(css(".figures p"))[2] == "12 boxed") == is_full
+        (scoreboard(tab)[2] == "12 boxed") == is_full
       })
     }
 
-    seconds.push(tab.texts(css(".score b"))[1])
+    seconds.push(scoreboard(tab)[5].cut(',').0)
   }
 
   tab.press("escape")
   tab.press("p")
   said = notices(tab)
-  expect said.size == 1 and said[0].ends_with("correct, in {seconds[2]} s. ×")
+  expect said.size == 1 and said[0].ends_with("correct, in {seconds[2]}. ×")
   expect seconds[2] != seconds[0]
   wait(7.1s)
   expect notices(tab).is_empty()

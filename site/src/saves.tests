@@ -1,5 +1,8 @@
 import test_tabs { BrowserTab, becomes_true, css, wait }
-import ./looking { drag, fit_foremans_track, open_factory, pick_feed, shown_feed, shown_track }
+import ./looking {
+  drag, fit_foremans_track, open_factory, pick_breed, pick_feed, shown_feed, shown_stars,
+  shown_track,
+}
 
 with test_tabs
 
@@ -29,10 +32,10 @@ fn make(tab: BrowserTab, change: Change) {
 test "every kind of change to every breed's track reaches another tab, and outlasts a reload" {
   set_time_limit(10m)
   (tab, other) = (open_factory(), open_factory())
-  breeds = ["Clubtail ☆☆☆", "Dumpling ☆☆☆", "Bighead ☆☆☆"]
+  breeds = ["Clubtail", "Dumpling", "Bighead"]
   made = breeds.map(breed => {
-    tab.click(breed)
-    other.click(breed)
+    pick_breed(tab, breed)
+    pick_breed(other, breed)
     for change in Change.all {
       before = shown_track(tab)
       make(tab, change)
@@ -45,7 +48,7 @@ test "every kind of change to every breed's track reaches another tab, and outla
   tab.reload()
   wait(50ms)
   for i, breed in breeds {
-    tab.click(breed)
+    pick_breed(tab, breed)
     expect shown_track(tab) == made[i]
   }
 }
@@ -55,9 +58,9 @@ test "a browser that can't save still keeps each breed's track while the page is
   tab = open_factory()
   tab.set_storage_full(true)
   tab.press("n")
-  tab.click("Dumpling ☆☆☆")
+  pick_breed(tab, "Dumpling")
   tab.press("n")
-  tab.click("Clubtail ☆☆☆")
+  pick_breed(tab, "Clubtail")
   expect shown_track(tab) == [(268, "Notch 22 mm"), (420, "Wiper 22 mm")]
 }
 
@@ -81,14 +84,14 @@ test "a worse shelf doesn't erase stars that this tab hasn't yet heard of" {
   set_time_limit(10m)
   tab = open_factory()
   tab.set_frame_rate(4)
-  tab.click("Dumpling ☆☆☆")
+  pick_breed(tab, "Dumpling")
   fit_foremans_track(tab)
   tab.click("Fast forward")
   tab.store(:local, "records", `{"stars_by_breed":{"dumpling":3}}`, is_heard: false)
   expect becomes_true(25s, () => tab.count(css(".toast")) == 1)
   expect tab.has_text(css(".toast"), "★★☆")
   tab.reload()
-  expect tab.texts(css(".stars")) == ["☆☆☆", "★★★", "☆☆☆"]
+  expect shown_stars(tab) == ["☆☆☆", "★★★", "☆☆☆"]
 }
 
 test "each breed's feed reaches another tab, clears its Undo, and outlasts a reload" {
@@ -97,14 +100,14 @@ test "each breed's feed reaches another tab, clears its Undo, and outlasts a rel
   other.press("n")
   pick_feed(tab, "3.5 s")
   expect shown_feed(other) == "Feed: 3.5 s" and other.is_disabled("Undo")
-  tab.click("Dumpling ☆☆☆")
+  pick_breed(tab, "Dumpling")
   expect shown_feed(tab) == "Feed: Full"
   pick_feed(tab, "5 s")
 
   tab.reload()
   wait(50ms)
   expect shown_feed(tab) == "Feed: 3.5 s" and shown_track(tab) == shown_track(other)
-  tab.click("Dumpling ☆☆☆")
+  pick_breed(tab, "Dumpling")
   expect shown_feed(tab) == "Feed: 5 s"
 }
 
@@ -120,10 +123,9 @@ test "stars and tracks that were saved before there were feeds open at Full, wit
   )
   tab.reload()
   wait(50ms)
-  for (breed, fitted) in [
-    ("Clubtail ★☆☆", (500, "Notch 20 mm")), ("Bighead ★★★", (300, "Ledge 40 mm")),
-  ] {
-    tab.click(breed)
+  expect tab.texts(css(".breeds button")) == ["Clubtail ★☆☆", "Dumpling ☆☆☆", "Bighead ★★★"]
+  for (breed, fitted) in [("Clubtail", (500, "Notch 20 mm")), ("Bighead", (300, "Ledge 40 mm"))] {
+    pick_breed(tab, breed)
     expect shown_track(tab) == [fitted] and shown_feed(tab) == "Feed: Full"
     tab.click("Log")
     expect tab.count(css(".log .muted")) == 2 and tab.count(css(".log li")) == 0

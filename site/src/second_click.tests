@@ -1,7 +1,8 @@
 import test_tabs { BrowserTab, css, wait }
 import ./geometry { Vec, vec }
 import ./looking {
-  drag, fit_foremans_track, on_canvas, open_factory, pick_feed, run_trial, shown_feed, shown_track,
+  click_at, fit_foremans_track, on_canvas, open_factory, page_text, pick_breed, pick_feed,
+  run_trial, shown_feed, shown_track,
 }
 
 with test_tabs
@@ -21,13 +22,14 @@ test "a double click on the foreman's button fits just the foreman's track" {
   set_time_limit(10m)
   tab = open_factory(size: (1366, 768))
   tab.set_frame_rate(5)
-  for button in ["Dumpling ☆☆☆", "Help", "Ask the foreman"] { tab.click(button) }
+  pick_breed(tab, "Dumpling")
+  for button in ["Help", "Ask the foreman"] { tab.click(button) }
   double_click(tab, "Fit the foreman's track")
   expect shown_track(tab) == foremans_track
 
   tab.reload()
   wait(400ms)
-  tab.click("Dumpling ☆☆☆")
+  pick_breed(tab, "Dumpling")
   expect shown_track(tab) == foremans_track
   run_trial(tab)
   expect tab.has_text(css(".toast"), "50 correct, 0 wrong, 13.6 a minute.")
@@ -37,7 +39,7 @@ test "a double click on a line's button fits just its setup, as one step to undo
   set_time_limit(10m)
   tab = open_factory()
   tab.set_frame_rate(5)
-  tab.click("Dumpling ☆☆☆")
+  pick_breed(tab, "Dumpling")
   fit_foremans_track(tab)
   run_trial(tab)
   pick_feed(tab, "2.5 s")
@@ -57,7 +59,7 @@ test "a double click on Help's last button cuts nothing, and a click a second la
   double_click(tab, "Back to work")
   expect shown_track(tab) == [(420, "Wiper 22 mm")] and tab.is_disabled("Undo")
   wait(1s)
-  drag(tab, (560.0, 300.0), (560.0, 300.0))
+  click_at(tab, 560.0, 300.0)
   expect shown_track(tab) == [(420, "Wiper 22 mm"), (560, "Notch 22 mm")]
 }
 
@@ -86,40 +88,27 @@ fn middle_of(tab: BrowserTab, target: Str) -> Vec {
   vec(box.x + box.width / 2.0, box.y + box.height / 2.0)
 }
 
-// All that the page shows, but for a tooltip, which only takes a resting pointer.
-fn state_of(tab: BrowserTab) -> List<Text> {
-  tab.texts(css("header, .stage, footer, dialog, [role=menu], .toast, [aria-pressed=true]"))
-}
-
 // The first hit has to bring the page back to how it is when it's `closed`, and unsteady ones in
 // the next half second have to leave it so. One after that doesn't, so there was something to be
 // spared.
 fn expect_one_hit_to_count(tab: BrowserTab, hand: Hand, place: Vec, closed: List<Text>) {
   hit(tab, hand, place)
-  expect state_of(tab) == closed
+  expect page_text(tab) == closed
   for (pause, slip) in [(0ms, vec(0.0, 0.0)), (490ms, vec(6.0, -4.0))] {
     wait(pause)
     hit(tab, hand, place + slip)
-    expect state_of(tab) == closed
+    expect page_text(tab) == closed
   }
 
   wait(20ms)
   hit(tab, hand, place)
-  expect state_of(tab) != closed
-}
-
-// The factory is paused, so that nothing on the page changes by itself.
-fn open_paused(hand: Hand) -> BrowserTab {
-  tab = open_factory(has_touch: hand == :finger)
-  tab.set_frame_rate(5)
-  tab.press("p")
-  tab
+  expect page_text(tab) != closed
 }
 
 test "whatever closes at a click or a tap, the next half second's spare what it covered" {
   set_time_limit(10m)
   hand = each(Hand.all)
-  tab = open_paused(hand)
+  tab = open_factory(has_touch: hand == :finger, is_paused: true)
   run_trial(tab)
   tab.click("Dismiss")
 
@@ -140,7 +129,7 @@ test "whatever closes at a click or a tap, the next half second's spare what it 
   for (openers, closer) in ways {
     var closed = List<Text>()
     for opener in openers {
-      closed = state_of(tab)
+      closed = page_text(tab)
       tab.click(opener)
     }
 
@@ -150,7 +139,7 @@ test "whatever closes at a click or a tap, the next half second's spare what it 
     for key in ["escape", "ctrl+z", "2"] { tab.press(key) }
   }
 
-  unannounced = state_of(tab)
+  unannounced = page_text(tab)
   run_trial(tab)
   expect_one_hit_to_count(tab, hand, middle_of(tab, "Dismiss"), unannounced)
 }
@@ -158,7 +147,7 @@ test "whatever closes at a click or a tap, the next half second's spare what it 
 test "a double click or tap outside a dialog or a menu closes it, and spares any control beneath" {
   set_time_limit(10m)
   hand = each(Hand.all)
-  tab = open_paused(hand)
+  tab = open_factory(has_touch: hand == :finger, is_paused: true)
   for opener in ["Log", css(".feed")] {
     tab.press("n")
     canvas = tab.bounding_box(css("canvas"))
@@ -171,7 +160,7 @@ test "a double click or tap outside a dialog or a menu closes it, and spares any
     ]
 
     for place in places {
-      closed = state_of(tab)
+      closed = page_text(tab)
       tab.click(opener)
       expect_one_hit_to_count(tab, hand, place, closed)
     }
@@ -183,7 +172,7 @@ test "a double click or tap outside a dialog or a menu closes it, and spares any
 test "quick clicks still count elsewhere, or on a control that stays" {
   set_time_limit(10m)
   hand = each(Hand.all)
-  tab = open_paused(hand)
+  tab = open_factory(has_touch: hand == :finger, is_paused: true)
   for key in ["g", "g", "g"] { tab.press(key) }
   tab.click("Help")
   for button in ["Back to work", "Undo", "Undo"] { hit(tab, hand, middle_of(tab, button)) }

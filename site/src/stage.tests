@@ -1,18 +1,19 @@
 import random
 import test_tabs { BrowserTab, css, wait }
 import ./looking {
-  card_titles, drag, hue_at, on_canvas, open_factory, pick_feed, point_at, redraw, shown_feed,
-  shown_track, skip,
+  card_figures, card_titles, click_at, drag, figures, hue_at, on_canvas, open_factory, page_text,
+  pick_feed, point_at, redraw, scoreboard, shown_feed, shown_track, skip,
 }
 
 with test_tabs
 
-// Spreads two fingers from a place in the factory. The first slips this many pixels to the right
-// before the second lands.
-fn pinch(tab: BrowserTab, x: F64, y: F64, slip: F64) {
+// Spreads two fingers from a place in the factory. Before the second lands, the first may `slip`
+// some pixels to the right, and may wait for a `gap`.
+fn pinch(tab: BrowserTab, x: F64, y: F64, slip: F64? = none, gap: Duration? = none) {
   (canvas, at) = (css("canvas"), on_canvas(tab, x, y))
   tab.finger_down(canvas, at.x, at.y)
-  tab.finger_move(canvas, at.x + slip, at.y)
+  if slip is some(pixels) { tab.finger_move(canvas, at.x + pixels, at.y) }
+  if gap is some(time) { wait(time) }
   tab.finger_down(canvas, at.x - 40.0, at.y, finger: 2)
   tab.finger_move(canvas, at.x - 80.0, at.y, finger: 2)
   tab.finger_up()
@@ -23,9 +24,8 @@ test "a card keeps its figures when it's pinched, to read them" {
   set_time_limit(10m)
   tab = open_factory()
   skip(tab, 8s)
-  pinch(tab, 420.0, 150.0, 14.0)
-  expect tab.texts(css(".gauge text"))
-    == ["Wiper 22 mm", "2 passed", "2 passed", "2 fell", "2 fell"]
+  pinch(tab, 420.0, 150.0, slip: 14.0)
+  expect card_figures(tab) == ["Wiper 22 mm", "2 passed", "2 passed", "2 fell", "2 fell"]
 }
 
 test "a click that slips a pixel chooses an obstacle, and doesn't resize it" {
@@ -38,7 +38,7 @@ test "a click that slips a pixel chooses an obstacle, and doesn't resize it" {
 test "a pinch on a toy doesn't flick it" {
   set_time_limit(10m)
   tab = open_factory()
-  pinch(tab, 314.0, 242.0, 0.0)
+  pinch(tab, 314.0, 242.0, slip: 0.0)
   tab.click("Show all")
   wait(180ms)
   redraw(tab)
@@ -70,15 +70,15 @@ fn figures_after_pinching(places: [(F64, F64)]) -> List<Text> {
   tab = open_factory()
   for (x, y) in places {
     for slip in [0.0, 14.0] {
-      pinch(tab, x, y, slip)
+      pinch(tab, x, y, slip: slip)
       tab.click("Show all")
     }
   }
 
   skip(tab, 15s)
-  figures = tab.texts(css(".figures p, .gauge text, .readout"))
+  seen = figures(tab)
   tab.close()
-  figures
+  seen
 }
 
 test "wherever a pinch begins, the factory goes on as it would have" {
@@ -104,35 +104,23 @@ test "the zoom buttons are clear of the picture, and every control is in the win
   }
 }
 
-// Spreads two fingers that land this far apart in time, from a place in the factory.
-fn slow_pinch(tab: BrowserTab, x: F64, y: F64, gap: Duration) {
-  (canvas, at) = (css("canvas"), on_canvas(tab, x, y))
-  tab.finger_down(canvas, at.x, at.y)
-  wait(gap)
-  tab.finger_down(canvas, at.x - 40.0, at.y, finger: 2)
-  tab.finger_move(canvas, at.x - 80.0, at.y, finger: 2)
-  tab.finger_up()
-  tab.finger_up(finger: 2)
-}
-
 test "a pinch whose fingers land a moment apart doesn't spoil the toy above it" {
   set_time_limit(10m)
   (tool, x, gap) = each(("Ledge", 582.0, 100ms), ("Notch", 567.0, 150ms), ("Notch", 567.0, 300ms))
-  tab = open_factory(has_touch: true, size: (390, 800))
+  tab = open_factory(size: (390, 800), has_touch: true)
   tab.click(tool)
   skip(tab, 3s)
-  slow_pinch(tab, x, 300.0, gap)
+  pinch(tab, x, 300.0, gap: gap)
   skip(tab, 6.2s - gap)
   expect tab.is_enabled("Show all") and tab.is_disabled("Undo")
-  expect tab.texts(css(".figures p"))[2..].join(", ")
-    == "3 boxed, 20 toys, 2 of 12 correct, 21 s, par 85"
+  expect scoreboard(tab)[2..].join(", ") == "3 boxed, 20 toys, 2 of 12 correct, 21 s, par 85"
 }
 
 test "a pinch doesn't clear another tab's Undo, and a tap after it still cuts" {
   set_time_limit(10m)
-  (other, tab) = (open_factory(), open_factory(has_touch: true, size: (390, 800)))
+  (other, tab) = (open_factory(), open_factory(size: (390, 800), has_touch: true))
   other.press("n")
-  slow_pinch(tab, 600.0, 300.0, 100ms)
+  pinch(tab, 600.0, 300.0, gap: 100ms)
   expect other.is_enabled("Undo")
 
   tab.click("Show all")
@@ -144,22 +132,26 @@ test "a pinch doesn't clear another tab's Undo, and a tap after it still cuts" {
   expect shown_track(tab) == [(268, "Notch 22 mm"), (420, "Wiper 22 mm")]
 }
 
-// What's saved, and all that the page says of the factory, the chosen obstacle and any notice.
-fn state_of(tab: BrowserTab) -> (Text?, List<Text>, Bool) {
-  texts = tab.texts(css(".figures p, .gauge text, .readout, .adjuster, .toast"))
-  (tab.stored(:local, "tracks"), texts, tab.is_enabled("Undo"))
+data Still { saved: Text?, shown: List<Text>, can_undo: Bool }
+
+fn Still.of(tab: BrowserTab) -> Still {
+  Still {
+    saved: tab.stored(:local, "tracks"),
+    shown: page_text(tab),
+    can_undo: tab.is_enabled("Undo"),
+  }
 }
 
-// Plays on a phone for some seconds, with or without a drawn pinch in each. It gives the state as
+// Plays on a phone for some seconds, with or without a drawn pinch in each. It takes a still as
 // each second finger is about to land, and as each second ends.
-fn film_of_play(has_pinches: Bool) -> List<(Text?, List<Text>, Bool)> {
+fn film_of_play(has_pinches: Bool) -> List<Still> {
   other = open_factory()
   for key in ["p", "n", "x"] { other.press(key) }
   other.hide()
-  tab = open_factory(has_touch: true, size: (390, 800))
+  tab = open_factory(size: (390, 800), has_touch: true)
   tab.set_frame_rate(5)
 
-  var rng = random.new(1), film = List<(Text?, List<Text>, Bool)>()
+  var rng = random.new(1), film = List<Still>()
   for turn in 0..16 {
     for key in ["{1 + rng.below(3)}", "c"] { tab.press(key) }
 
@@ -178,7 +170,7 @@ fn film_of_play(has_pinches: Bool) -> List<(Text?, List<Text>, Bool)> {
     }
 
     wait(gap)
-    film.push(state_of(tab))
+    film.push(Still.of(tab))
     if has_pinches {
       tab.finger_down(second, at.x - 40.0, at.y, finger: 2)
       tab.finger_move(second, at.x - 80.0, at.y, finger: 2)
@@ -188,7 +180,7 @@ fn film_of_play(has_pinches: Bool) -> List<(Text?, List<Text>, Bool)> {
     wait(1s - gap)
     if has_pinches { tab.finger_up(finger: 2 - turn / 8) }
     if tab.is_enabled("Show all") { tab.click("Show all") }
-    film.push(state_of(tab))
+    film.push(Still.of(tab))
   }
 
   expect other.is_enabled("Undo")
@@ -200,7 +192,7 @@ fn film_of_play(has_pinches: Bool) -> List<(Text?, List<Text>, Bool)> {
 test "at no moment of a pinch do the factory, the saved setup or any tab's Undo show it" {
   set_time_limit(10m)
   (untouched, pinched) = (film_of_play(false), film_of_play(true))
-  for i, state in untouched { expect pinched[i] == state }
+  for i, still in untouched { expect pinched[i] == still }
 }
 
 test "one finger cuts, resizes and moves, quickly or slowly, and each drag is one step" {
@@ -263,8 +255,7 @@ test "a second finger that comes too late for a pinch calls off the drag" {
 
 test "a touch that's interrupted in the picture leaves no cut, no step and nothing saved" {
   set_time_limit(10m)
-  (tab, canvas) = (open_factory(has_touch: true), css("canvas"))
-  tab.press("p")
+  (tab, canvas) = (open_factory(has_touch: true, is_paused: true), css("canvas"))
   (start, end) = (on_canvas(tab, 540.0, 330.0), on_canvas(tab, 570.0, 330.0))
   tab.finger_down(canvas, start.x, start.y)
   tab.finger_move(canvas, end.x, end.y)
@@ -279,8 +270,7 @@ test "a touch that's interrupted in the picture leaves no cut, no step and nothi
 
 test "another tab's change ends a drag where it stands, and leaves no step for it" {
   set_time_limit(10m)
-  (tab, other) = (open_factory(), open_factory())
-  tab.press("p")
+  (tab, other) = (open_factory(is_paused: true), open_factory())
   point_at(tab, 540.0, 330.0)
   tab.pointer_down()
   point_at(tab, 570.0, 330.0)
@@ -297,14 +287,14 @@ test "another tab's change ends a drag where it stands, and leaves no step for i
 
 test "a click where there's no room cuts nothing and is no step, and two give one notice" {
   set_time_limit(10m)
-  tab = open_factory()
-  for key in ["p", "n", "n", "n"] { tab.press(key) }
+  tab = open_factory(is_paused: true)
+  for _ in 0..3 { tab.press("n") }
   full = shown_track(tab)
   expect full
     == [(268, "Notch 22 mm"), (420, "Wiper 22 mm"), (516, "Notch 22 mm"), (612, "Notch 22 mm")]
-  drag(tab, (345.0, 330.0), (345.0, 330.0))
+  click_at(tab, 345.0, 330.0)
   skip(tab, 1s)
-  drag(tab, (345.0, 330.0), (345.0, 330.0))
+  click_at(tab, 345.0, 330.0)
   expect shown_track(tab) == full
   expect tab.texts(css(".toast")).map(notice => notice.starts_with("There's no room.")) == [true]
   tab.click("Undo")
@@ -313,19 +303,19 @@ test "a click where there's no room cuts nothing and is no step, and two give on
 
 test "a right click cuts nothing, where a left one does" {
   set_time_limit(10m)
-  tab = open_factory()
-  for key in ["p", "c", "x"] { tab.press(key) }
+  tab = open_factory(is_paused: true)
+  for key in ["c", "x"] { tab.press(key) }
   point_at(tab, 400.0, 216.0)
   tab.right_click(css("canvas"))
   expect shown_track(tab).is_empty()
-  drag(tab, (400.0, 216.0), (400.0, 216.0))
+  click_at(tab, 400.0, 216.0)
   expect shown_track(tab) == [(400, "Notch 22 mm")]
 }
 
 test "a press on a toy still flicks it after a key, or a finger on the slider, changes the setup" {
   set_time_limit(10m)
-  tab = open_factory(has_touch: true)
-  for key in ["p", "c"] { tab.press(key) }
+  tab = open_factory(has_touch: true, is_paused: true)
+  tab.press("c")
   point_at(tab, 314.0, 242.0)
   tab.pointer_down()
   if each(false, true) { tab.tap("Clearance") } else { tab.press("w") }

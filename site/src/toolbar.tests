@@ -95,6 +95,11 @@ fn slider_x(tab: BrowserTab, size: Int) -> F64 {
   8.0 + (tab.bounding_box("Drop").width - 16.0) * F64(size - 6) / 42.0
 }
 
+// This chooses it too, so its slider shows.
+fn fit_ledge(tab: BrowserTab) {
+  for key in ["1", "n"] { tab.press(key) }
+}
+
 fn press_slider(tab: BrowserTab) {
   tab.point_at("Drop", slider_x(tab, tab.value("Drop").to_int() else panic("it's a number")), 8.0)
   tab.pointer_down()
@@ -108,15 +113,10 @@ fn slide(tab: BrowserTab, sizes: [Int]) {
   }
 }
 
-fn open_paused_ledge() -> BrowserTab {
-  tab = open_factory()
-  for key in ["p", "1", "n"] { tab.press(key) }
-  tab
-}
-
 test "a drag of the slider is one step to undo, and none if it ends where it began" {
   set_time_limit(10m)
-  tab = open_paused_ledge()
+  tab = open_factory(is_paused: true)
+  fit_ledge(tab)
   drags: List<List<Int>> = [[24, 35, 45, 48], [40, 30, 48]]
   for sizes in drags {
     press_slider(tab)
@@ -163,7 +163,8 @@ fn resize_ledge(tab: BrowserTab, gesture: Gesture, sizes: [Int]) {
 
 test "Undo goes back through just the sizes at which each gesture began, if it changed one" {
   set_time_limit(10m)
-  tab = open_paused_ledge()
+  tab = open_factory(is_paused: true)
+  fit_ledge(tab)
   var rng = random.new(1), earlier = List<Text>()
   for is_round_trip in [false, true, false] {
     var gestures = List<Gesture>()
@@ -199,7 +200,8 @@ test "whatever happens in the middle of a slider's drag, the drag is at most one
     ("2", "30 Full, 16 Full"),
   )
 
-  tab = open_paused_ledge()
+  tab = open_factory(is_paused: true)
+  fit_ledge(tab)
   (slider, onward) = (tab.bounding_box("Drop"), [slider_x(tab, 40), slider_x(tab, 48)])
   press_slider(tab)
   slide(tab, [24, 30])
@@ -220,7 +222,8 @@ test "whatever happens in the middle of a slider's drag, the drag is at most one
 
 test "a tap on the slider is one step, and so is a drag past the ledges' limit of drop" {
   set_time_limit(10m)
-  tab = open_paused_ledge()
+  tab = open_factory(is_paused: true)
+  fit_ledge(tab)
   tab.finger_down("Drop", slider_x(tab, 48), 8.0)
   tab.finger_up()
   tab.press("n")
@@ -239,8 +242,8 @@ test "a tap on the slider is one step, and so is a drag past the ledges' limit o
 
 test "a touch that's interrupted on the slider keeps its size, as one step" {
   set_time_limit(10m)
-  tab = open_factory(has_touch: true)
-  for key in ["p", "1", "n"] { tab.press(key) }
+  tab = open_factory(has_touch: true, is_paused: true)
+  fit_ledge(tab)
   tab.finger_down("Drop", slider_x(tab, 16), 8.0)
   tab.finger_move("Drop", slider_x(tab, 30), 8.0)
   tab.cancel_touch()
@@ -251,8 +254,8 @@ test "a touch that's interrupted on the slider keeps its size, as one step" {
 
 test "a held key repeats, and each repeat is a step" {
   set_time_limit(10m)
-  tab = open_factory()
-  for key in ["p", "c"] { tab.press(key) }
+  tab = open_factory(is_paused: true)
+  tab.press("c")
   tab.key_down("w")
   for _ in 0..3 { tab.key_repeat("w") }
   tab.key_up("w")

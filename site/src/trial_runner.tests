@@ -1,6 +1,7 @@
 import test_tabs { css, wait }
 import ./looking {
-  finish_trial, open_dumpling, open_factory, pick_feed, run_trial, shown_feed, shown_track, skip,
+  figures, finish_trial, open_dumpling, open_factory, pick_feed, run_trial, shown_feed, shown_stars,
+  skip,
 }
 
 with test_tabs
@@ -78,19 +79,18 @@ test "trials that can't be saved still show, and don't cost the record that was 
 // and once it has gone on.
 fn batch_around_a_pause(has_trial: Bool) -> List<List<Text>> {
   tab = open_factory()
-  figures = css(".figures p, .gauge text, .readout, .stars, .feed")
   while not tab.is_visible("5 boxed") { skip(tab, 1s) }
   tab.press("p")
-  var seen: List<List<Text>> = [tab.texts(figures)]
+  var seen: List<List<Text>> = [figures(tab) + shown_stars(tab) + [shown_feed(tab)]]
   if has_trial { tab.press("r") }
   skip(tab, 2s)
   expect tab.count(css(".toast")) == if has_trial { 1 } else { 0 }
-  seen.push(tab.texts(figures))
+  seen.push(figures(tab) + shown_stars(tab) + [shown_feed(tab)])
   tab.press("p")
   for _ in 0..5 {
     if has_trial and seen.size == 3 { tab.press("r") }
     skip(tab, 4s)
-    seen.push(tab.texts(figures))
+    seen.push(figures(tab) + shown_stars(tab) + [shown_feed(tab)])
   }
 
   tab.close()
