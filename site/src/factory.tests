@@ -1,4 +1,5 @@
 import ./body { Body, Pose }
+import ./drawn_tracks { drawn_site }
 import ./gauges { Gauge, Outcome }
 import ./orders { order_for }
 import ./track { Kind, Obstacle }
@@ -212,10 +213,7 @@ test "however the player cuts, flicks and ships, no toy strays or gets stuck" (
   factory.run_for(8.0)
   for refit in refits {
     var track = factory.track
-    _ = track.fit_near(
-      refit.id,
-      Obstacle(refit.kind, 260 + Int(refit.place) * 37 % 410, refit.size % 50),
-    )
+    _ = track.fit_near(refit.id, Obstacle(refit.kind, drawn_site(refit.place), refit.size % 50))
     factory.refit(track)
     if refit.ships { factory.ship_now() }
     for tick in 0..20 {

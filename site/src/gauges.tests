@@ -1,11 +1,11 @@
 import ./breeds { Breed }
 import ./cards
 import ./deck { exit }
+import ./drawn_tracks { Cut, track_with }
 import ./factory { Factory }
 import ./geometry { vec }
 import ./ledger { toy_count }
 import ./orders { order_for }
-import ./track { Kind, Obstacle }
 
 // Slides toy 0 from one x to another, in a pose.
 fn slide(edit gauges: Gauges, track: Track, pose: Pose, from: Int, to: Int) {
@@ -78,17 +78,7 @@ fn verdict_on(trip: Trip, site: Int, limit: F64) -> (Pose, Outcome)? {
   if trip.has_fallen { (came_as, :fell) } else { none }
 }
 
-data Cut { kind: Kind, place: u8, size: u8 }
 type Cuts = List<Cut> where 1 <= it.size <= 4
-
-fn track_with(cuts: [Cut]) -> Track {
-  var track = Track([])
-  for id, cut in cuts {
-    _ = track.fit_near(id, Obstacle(cut.kind, 260 + Int(cut.place) * 37 % 410, 48 - cut.size % 43))
-  }
-
-  track
-}
 
 test "on any track, every figure on every card agrees with a film of the toys" (
   breed: Breed,

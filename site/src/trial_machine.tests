@@ -1,6 +1,7 @@
+import ./drawn_tracks { Cut, track_with }
 import ./factory { Factory }
 import ./orders { order_for }
-import ./track { Kind, Obstacle }
+import ./track { Obstacle }
 
 fn tried(breed: Breed, obstacles: [Obstacle], feed: Feed) -> Report {
   var trial = Trial(breed, Setup { track: Track(obstacles), feed })
@@ -137,7 +138,6 @@ fn expect_report_to_match_film(breed: Breed, track: Track, feed: Feed) -> Report
   found
 }
 
-data Cut { kind: Kind, place: u8, size: u8 }
 type Cuts = List<Cut> where it.size <= 5
 
 test "on any setup, a trial ends, and every figure agrees with a film of the toys" (
@@ -146,12 +146,7 @@ test "on any setup, a trial ends, and every figure agrees with a film of the toy
   feed: Feed,
 ) {
   set_time_limit(5m)
-  var track = Track([])
-  for id, cut in cuts {
-    _ = track.fit_near(id, Obstacle(cut.kind, 260 + Int(cut.place) * 37 % 410, 48 - cut.size % 43))
-  }
-
-  _ = expect_report_to_match_film(breed, track, feed)
+  _ = expect_report_to_match_film(breed, track_with(cuts), feed)
 }
 
 test "toys that jam in the queue before a notch have fallen elsewhere" {
