@@ -1,7 +1,7 @@
 // The whole machine, and what's promised of it as it runs and as its setup is changed.
 //
-// README.md relies on the claims here, in factory/batches and in factory/flicks. Those in
-// factory/works only help a proof, and proofs/factory has the words that they use.
+// README.md relies on the claims here and in the parts batches, flicks and take_back. Those in
+// works only help a proof, and proofs/factory has the words that they use.
 import random { Rng }
 import ./body { Body }
 import ./breeds { Breed, outline_of }
@@ -18,7 +18,7 @@ import ./toy { Mishap, Toy }
 import ./track { Obstacle, Track }
 import ./way_back
 
-part factory/batches, factory/flicks, factory/works, proofs/factory
+part factory/batches, factory/flicks, factory/take_back, factory/works, proofs/factory
 
 // Batches are numbered from 0, and this `batch` began at the time `began_at`. Once it has a
 // `ships_at`, no more toys join it. The wheel last took a toy at the time `taken_at`.
