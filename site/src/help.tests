@@ -1,4 +1,4 @@
-import test_tabs { BrowserTab, css, wait }
+import test_tabs { BrowserTab, css, open_tab, wait }
 import ./looking { open_factory, run_trial, shown_feed, shown_track }
 
 with test_tabs
@@ -59,4 +59,17 @@ test "the game's keys do nothing while Help is open" {
   expect tab.is_disabled("Undo") and tab.is_enabled("Trial")
   tab.press("n")
   expect shown_track(tab) == [(268, "Notch 22 mm"), (420, "Wiper 22 mm")]
+}
+
+test "Help says what only the pointer could learn from the scoreboard's tip" {
+  tab = open_tab("/")
+  tip = tab.attribute(css(".figures[data-tip]"), "data-tip") else panic("it has no tip")
+  tab.click("Help")
+  expect tab.has_text(css("dialog"), tip)
+}
+
+test "Help says that a flick can be undone" {
+  tab = open_tab("/")
+  tab.click("Help")
+  expect tab.has_text(css("dialog"), "A flick on the track can be undone")
 }

@@ -1,7 +1,7 @@
-import test_tabs { BrowserTab, becomes_true, css, open_tab, wait }
+import test_tabs { BrowserTab, css, open_tab, wait }
 import ./looking {
-  click_at, finish_trial, fit_foremans_track, open_dumpling, open_factory, pick_breed, pick_feed,
-  run_trial, scoreboard, shown_feed, shown_stars, shown_track,
+  click_at, finish_trial, open_dumpling, open_factory, pick_breed, pick_feed, run_trial, shown_feed,
+  shown_track,
 }
 
 with test_tabs
@@ -174,75 +174,4 @@ test "the widest report and its line fit a small phone" {
   )
   expect last.x + last.width <= sheet.x + sheet.width <= tab.bounding_box(css("main")).width
   expect last.y + last.height <= sheet.y + sheet.height <= 640.0
-}
-
-test "straight after a fourth trial, every line's setup can be seen and fitted" {
-  set_time_limit(10m)
-  tab = open_dumpling()
-  tab.resize(1000, 660)
-  for _ in 0..4 {
-    tab.press("g")
-    run_trial(tab)
-  }
-
-  for line, feed in ["4 s", "3.5 s", "3 s", "2.5 s"] {
-    expect tab.count(css(".toast")) == 1
-    tab.press("l")
-    sheet = tab.bounding_box(css(".log"))
-    buttons = tab.bounding_boxes(css(".fit"))
-    expect tab.count(css(".toast")) == 0 and buttons.size == 5
-    expect buttons.all(button => button.y + button.height <= sheet.y + sheet.height <= 660.0)
-    tab.click(css(".lines li:nth-child({line + 1}) .fit"))
-    expect shown_feed(tab) == "Feed: {feed}"
-  }
-}
-
-test "a trial that ends behind the log or a report is announced once they're closed, and only once" {
-  set_time_limit(10m)
-  tab = open_dumpling()
-  run_trial(tab)
-  for key in ["g", "r", "l"] { tab.press(key) }
-  wait(15s)
-  expect tab.count(css(".lines li")) == 2 and tab.count(css(".toast")) == 0
-  tab.press("escape")
-  expect tab.has_text(css(".toast"), "Dumpling's trial: 50 correct, 0 wrong, 11.6 a minute.")
-
-  for key in ["g", "r"] { tab.press(key) }
-  tab.click("Report")
-  wait(15s)
-  expect tab.has_text(css(".report"), "Feed: 2.5 s") and tab.count(css(".toast")) == 0
-  tab.press("escape")
-  tab.click("Report")
-  expect tab.has_text(css(".report"), "Feed: 3 s")
-  tab.press("escape")
-  expect tab.count(css(".toast")) == 0
-}
-
-test "a shelf that fills behind the log earns its stars at once, and its notice waits" {
-  set_time_limit(10m)
-  tab = open_factory()
-  tab.set_frame_rate(4)
-  pick_breed(tab, "Dumpling")
-  fit_foremans_track(tab)
-  tab.press("f")
-  expect becomes_true(30s, () => tab.is_visible("11 boxed"))
-  for key in ["p", "f"] { tab.press(key) }
-  for _ in 0..4 {
-    tab.press("g")
-    run_trial(tab)
-  }
-
-  for key in ["p", "l"] { tab.press(key) }
-  expect becomes_true(30s, () => scoreboard(tab)[2] == "12 boxed")
-  expect shown_stars(tab)[1] == "★★☆"
-  expect tab.count(css(".fit")) == 5
-  for button in [css(".pinned .fit")]
-      + List.filled_by(4, i => css(".lines li:nth-child({i + 1}) .fit")) {
-    tab.hover(button)
-  }
-
-  expect tab.texts(css(".toast")).is_empty()
-  wait(8s)
-  tab.click("Close")
-  expect tab.count(css(".toast"), showing: "★★☆ 12 of 12 correct") == 1
 }

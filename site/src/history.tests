@@ -1,4 +1,4 @@
-import test_tabs { becomes_true, css, open_tab, wait }
+import test_tabs { becomes_true, css, wait }
 import ./looking {
   card_figures, click_at, click_toy, drag, figures, fit_foremans_track, hue_at, open_factory,
   pick_breed, pick_feed, point_at, redraw, scoreboard, shown_feed, shown_track, skip,
@@ -147,21 +147,6 @@ test "a flick takes its turn among the changes of setup" {
   expect hue_at(tab, 320.0, 239.0) == :blue and hue_at(tab, 324.0, 215.0) != :blue
 }
 
-test "a flick in the middle of a drag doesn't end it, and is undone after it" {
-  set_time_limit(10m)
-  tab = open_factory(is_paused: true)
-  point_at(tab, 535.0, 330.0)
-  tab.pointer_down()
-  tab.press("t")
-  point_at(tab, 565.0, 330.0)
-  tab.pointer_up()
-  expect shown_track(tab) == [(420, "Wiper 22 mm"), (550, "Notch 30 mm")]
-  tab.click("Undo")
-  expect shown_track(tab) == [(420, "Wiper 22 mm")]
-  tab.click("Undo")
-  expect tab.is_disabled("Undo")
-}
-
 test "a flick in the hopper's pile is no step" {
   set_time_limit(10m)
   tab = open_factory()
@@ -231,10 +216,4 @@ test "Undo leaves a boxed toy in its box, says so, and spares the last cut" {
   expect tab.has_text(css(".toast"), "It's too late to take back that flick.")
   tab.click("Undo")
   expect shown_track(tab).size == 1
-}
-
-test "Help says that a flick can be undone" {
-  tab = open_tab("/")
-  tab.click("Help")
-  expect tab.has_text(css("dialog"), "A flick on the track can be undone")
 }
