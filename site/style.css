@@ -24,6 +24,8 @@ h1 span { display: inline-block; color: #ffc531; rotate: -10deg; }
 .score p:last-child b { min-width: 3ch; }
 
 .profile { width: 20px; height: 20px; fill: none; stroke: var(--kind); stroke-width: 3; stroke-linecap: round; stroke-linejoin: round; }
+
+/* These match color_of_kind in src/draw/obstacles.stet, and the cue below has the notch's. Change them together. */
 .kind-ledge { --kind: #7cc4ff; }
 .kind-notch { --kind: #ff9ecb; }
 .kind-wiper { --kind: #ffd23f; }
@@ -94,6 +96,8 @@ dialog h2:focus-visible { outline: none; }
 .bars { display: flex; flex-wrap: wrap; align-content: center; gap: 1px; padding: 1px 2px; }
 .bars + .bars { border-top: 1px solid #1b222b22; }
 .bars span { padding: 1px; border-radius: 0.3em; color: white; text-align: center; }
+
+/* These match color_of_outcome in src/draw/obstacles.stet. */
 .outcome-passed { background: #1f8a4c; }
 .outcome-flipped { background: #2f6fd0; }
 .outcome-fell { background: #c63d2b; }

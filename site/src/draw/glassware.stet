@@ -6,7 +6,6 @@ import ../geometry { fraction }
 import ../hopper { half_width, middle, rim, shoulder, throat, throat_half_width }
 import ../way_back { bend_radius, mouth, spout, tube_radius }
 import ./paint { Paint, from_line }
-import ./pieces { glint }
 
 const tint = srgb(0xc8f0ff)
 
@@ -41,4 +40,12 @@ fn paint_tube(edit paint: Paint, at: Vec2, from_axis: Vec2, draft: F32) {
     smoothstep(0.16, 0.04, (across - 0.5).abs()) * 0.16 + smoothstep(0.75, 1, across.abs()) * 0.35
   puff = smoothstep(0.06, 0, (fract((at.y - across * across * 9) / 100 + draft) - 0.5).abs())
   paint.fill(max((across.abs() - 1) * tube_radius, from_axis.x), tint, 0.03 + shine + puff * 0.05)
+}
+
+// How much glass hides of what's behind it: little, except at its edge and in slanting streaks.
+fn glint(at: Vec2, distance: F32) -> F32 {
+  streak = fract((at.x + at.y * 0.55) / 120 + 0.45)
+  0.035
+    + smoothstep(0.09, 0.07, (streak - 0.15).abs()) * 0.045
+    + smoothstep(-3.5, 0, distance) * 0.25
 }

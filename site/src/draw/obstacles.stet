@@ -11,12 +11,14 @@ import ../track { Kind, Obstacle }
 import ./ankylosaur { Figure }
 import ./pieces { Piece, block, brass, charcoal, cream, disc, iron, rod, scarlet, steel }
 
+// style.css has these same colors for the page, as `.kind-ledge` and so on. Change both together.
 table color_of_kind(kind: Kind) -> Rgb {
   :ledge => srgb(0x7cc4ff)
   :notch => srgb(0xff9ecb)
   :wiper => srgb(0xffd23f)
 }
 
+// These are in style.css too, as `.outcome-passed` and so on.
 table color_of_outcome(outcome: Outcome) -> Rgb {
   :passed  => srgb(0x1f8a4c)
   :flipped => srgb(0x2f6fd0)

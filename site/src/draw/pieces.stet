@@ -2,9 +2,7 @@
 import gpu
 import graphics { RenderPass }
 import math { pi }
-import shading {
-  Quad, Rgb, Rgba, Vec2, direction, fract, noise, sin, smoothstep, srgb, vec2, white,
-}
+import shading { Quad, Rgb, Rgba, Vec2, direction, noise, sin, smoothstep, srgb, vec2, white }
 import ../geometry { Capsule, Rect, Vec, vec }
 import ./paint { Paint, glossy, rounded_box, shadow_offset, toward_light }
 
@@ -18,7 +16,7 @@ pub const oak = srgb(0xb57c48)
 pub const cream = srgb(0xf7ecd2)
 
 // `enamel` and the three after it are beveled. Those and `paper` cast shadows.
-pub type Finish = flat | glow | glass | paper | enamel | wood | stripes | cog
+pub type Finish = flat | glow | paper | enamel | wood | stripes | cog
 
 pub data Piece {
   center: Vec2,
@@ -77,7 +75,6 @@ fn Piece.color_at(self, offset: Vec2, pixel_size: F32) -> Rgba {
   match @finish {
     :flat => paint.fill(distance, @color)
     :glow => return (@color * smoothstep(0, -@corner, distance).powi(2)).with_alpha(0)
-    :glass => paint.fill(distance, @color, glint(offset, distance))
     else => {
       paint.shadow(@distance(at - shadow_offset.rotate(unturn)), 0.5)
       lit = glossy(@pattern(at), @bevel(at, distance), toward_light.rotate(unturn))
@@ -116,12 +113,4 @@ fn Piece.pattern(self, at: Vec2) -> Rgb {
     }
     else => @color
   }
-}
-
-// How much glass hides of what's behind it: little, except at its edge and in slanting streaks.
-pub fn glint(at: Vec2, distance: F32) -> F32 {
-  streak = fract((at.x + at.y * 0.55) / 120 + 0.45)
-  0.035
-    + smoothstep(0.09, 0.07, (streak - 0.15).abs()) * 0.045
-    + smoothstep(-3.5, 0, distance) * 0.25
 }
