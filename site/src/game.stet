@@ -25,7 +25,7 @@ var unspent_seconds = 0.0
 // An id only lasts as long as its track, so this is cleared when a saved one is loaded.
 pub var selected_id: Int? = none
 
-// How many times another tab has changed a setup. A drag or an Undo from before would erase that.
+// How many times another tab has changed a setup. The history and the press watch this.
 pub var outside_changes = 0
 
 pub live is_untouched = @factory.track == opening_track

@@ -32,6 +32,7 @@ pub fn undo() {
   }
 }
 
+// An Undo from before another tab's change would erase that work, whichever breed it's for.
 task forget_all {
   restart on game.outside_changes
 
